@@ -1,0 +1,38 @@
+// What the company has agreed with its partners.
+import json { Json }
+import time { Date, YearMonth }
+
+pub type Money = Decimal(2)
+pub type Price = Money where it >= 0
+pub type PartnerId = Text where not it.is_empty(), "can't be empty"
+pub type Count = Int where it >= 0
+pub type ExclusionDays = Int where it >= 1
+
+pub data Terms { exclusion_days: ExclusionDays, partners: Map<PartnerId, Contract> }
+
+pub data Contract {
+  // How many days after a payment it can still be taken back.
+  dispute_days: Count,
+  // The price of a lead, from each date until the next.
+  prices: Map<Date, Price>,
+  // The most leads that are paid for in a month, from each month until the next. None lifts the
+  // cap.
+  caps: Map<YearMonth, Count?> = Map(),
+}
+
+pub Terms is Json
+
+// Returns none before the first price.
+pub fn Contract.price_on(self, day: Date) -> Price? {
+  @prices[try latest_start(@prices.keys(), day)]
+}
+
+// Returns none if the month has no cap.
+pub fn Contract.cap_in(self, month: YearMonth) -> Count? {
+  @caps[try latest_start(@caps.keys(), month)]
+}
+
+// Finds which of a schedule's entries is in force. They may be in any order.
+fn latest_start<T: Ordered + Copy + Owned>(starts: [T], now: T) -> T? {
+  starts.filter(start => start <= now).max()
+}

@@ -1,0 +1,39 @@
+import ./samples { date, month }
+
+fn contract(fields: Str) -> Contract {
+  json.decode_strict<Terms>(
+    `{"exclusion_days": 30, "partners": {"acme": {` + fields + "}}}"
+  ).partners["acme"]
+}
+
+test "a price holds from its date until the next, in whatever order they're listed" {
+  acme = contract(`"dispute_days": 9, "prices": {"2026-03-15": 45.50, "2026-01-01": 40}`)
+  expect acme.price_on(date("2025-12-31")) is none
+  expect acme.price_on(date("2026-01-01")) == 40.00
+  expect acme.price_on(date("2026-03-14")) == 40.00
+  expect acme.price_on(date("2026-03-15")) == 45.50
+  expect acme.price_on(date("9999-12-31")) == 45.50
+}
+
+test "a cap holds from its month until it's changed or lifted" {
+  acme = contract(
+    `"dispute_days": 9, "prices": {}, "caps": {"2027-01": null, "2026-02": 5, "2026-11": 0}`
+  )
+  expect acme.cap_in(month("2026-01")) is none
+  expect acme.cap_in(month("2026-02")) == 5
+  expect acme.cap_in(month("2026-10")) == 5
+  expect acme.cap_in(month("2026-12")) == 0
+  expect acme.cap_in(month("2027-01")) is none
+}
+
+test "terms that are out of range, ambiguous or misspelled are refused" {
+  fields = each(
+    `"dispute_days": -1, "prices": {}`,
+    `"dispute_days": 9, "prices": {"2026-01-01": -0.01}`,
+    `"dispute_days": 9, "prices": {"2026-01-01": 0.001}`,
+    `"dispute_days": 9, "prices": {"2026-01-01": 1, "2026-01-01": 2}`,
+    `"dispute_days": 9, "prices": {}, "caps": {"2026-01": -1}`,
+    `"dispute_days": 9, "prices": {}, "cap": {"2026-01": 1}`,
+  )
+  expect contract(fields) fails json.Error { .. }
+}
