@@ -1,0 +1,39 @@
+// An inquiry as the replay sees it, and what the replay can decide about it.
+import time { Date, YearMonth }
+import ./terms { PartnerId, Price }
+
+pub type LeadId = Text where not it.is_empty(), "can't be empty"
+
+// `deadline` is the last day on which the payment can be taken back.
+pub data Payment { amount: Price, deadline: Date }
+
+pub fn Payment.is_past_dispute(self, day: Date) -> Bool { @deadline < day }
+
+// What a cap applies to.
+pub data PartnerMonth { partner: PartnerId, month: YearMonth }
+
+pub data Lead {
+  id: LeadId,
+  received: Moment,
+  prospect: Size,  // Leads that have been merged have the same number.
+  counts_toward: PartnerMonth,
+  is_rejected: Bool = false,
+  paid: Payment? = none,  // What stands from earlier settlements.
+  offer: Payment,         // What this settlement would pay.
+}
+
+// Whether the lead has a payment that can no longer be taken back.
+pub fn Lead.is_final(self, day: Date) -> Bool {
+  @paid is some(payment) and payment.is_past_dispute(day)
+}
+
+pub spec fn is_in_order(leads: [Lead]) -> Bool {
+  every j in 0..leads.size {
+    every i in 0..j { leads[i].received <= leads[j].received }
+  }
+}
+
+// Whether two leads are from one prospect, and less than an exclusion period apart.
+pub spec fn share_period(a: Lead, b: Lead, period: Duration) -> Bool {
+  a.prospect == b.prospect and a.received - b.received < period and b.received - a.received < period
+}
