@@ -1,7 +1,8 @@
 // Short ways to write the values that tests need.
 import time { Date, YearMonth }
-import ./lead { Lead, PartnerMonth, Payment }
-import ./terms { PartnerId }
+import ./books { Books, Inquiry, ProspectKey }
+import ./lead { Lead, LeadId, PartnerMonth, Payment }
+import ./terms { Contract, PartnerId, Terms }
 
 pub fn date(text: Str) -> Date { Date.parse(text) else panic("a test has a bad date") }
 
@@ -32,4 +33,27 @@ pub fn paid(lead: Lead) -> Lead {
 // Yesterday was the last day to dispute this payment.
 pub fn final(lead: Lead) -> Lead {
   Lead { ..lead, paid: Payment { amount: 40, deadline: date("2026-05-31") } }
+}
+
+pub fn inquiry(lead: LeadId, partner: PartnerId, prospect: ProspectKey, received: Str) -> Inquiry {
+  Inquiry { lead, partner, prospect, received: time.parse(received) else panic("a bad time") }
+}
+
+// Ann asks through acme and then through bolt, whose cap is one lead a month.
+pub fn sample_books() -> Books {
+  acme = Contract { dispute_days: 45, prices: Map.of_pairs([(date("2026-01-01"), 40)]) }
+  bolt = Contract {
+    dispute_days: 20,
+    prices: Map.of_pairs([(date("2026-01-01"), 25), (date("2026-01-10"), 27.50)]),
+    caps: Map.of_pairs([(month("2026-01"), 1)]),
+  }
+
+  Books {
+    terms: Terms { exclusion_days: 30, partners: Map.of_pairs([("acme", acme), ("bolt", bolt)]) },
+    inquiries: [
+      inquiry("A1", "acme", "ann", "2026-01-05T09:00:00Z"),
+      inquiry("B1", "bolt", "ann", "2026-01-08T09:00:00Z"),
+      inquiry("B2", "bolt", "bob", "2026-01-20T09:00:00Z"),
+    ],
+  }
 }

@@ -1,0 +1,69 @@
+import ./samples { date, inquiry, month, sample_books }
+
+fn Books.unpaid_leads(self, day: Str) -> List<Lead> { @leads_on(date(day), _ => none) }
+
+test "leads are put in order of time and then of id, and later ones wait" {
+  var books = sample_books()
+  books.inquiries.push(inquiry("A0", "acme", "cy", "2026-01-08T10:00:00+01:00"))
+  books.inquiries.push(inquiry("A2", "acme", "di", "2026-01-19T23:59:59.999999Z"))
+  expect books.unpaid_leads("2026-01-19").map(lead => lead.id) == ["A1", "A0", "B1", "A2"]
+}
+
+test "a lead has the price of its day, and a deadline that runs from the settlement" {
+  expect sample_books().unpaid_leads("2026-02-01").map(lead => lead.offer) == [
+    Payment { amount: 40, deadline: date("2026-03-18") },
+    Payment { amount: 25, deadline: date("2026-02-21") },
+    Payment { amount: 27.50, deadline: date("2026-02-21") },
+  ]
+}
+
+test "months end in UTC, and only those with a cap are listed" {
+  var books = sample_books()
+  books.inquiries[2] = inquiry("B2", "bolt", "bob", "2026-01-31T20:00:00-05:00")
+  expect books.caps_for(books.unpaid_leads("2026-02-01")) == Map.of_pairs([
+    (PartnerMonth { partner: "bolt", month: month("2026-01") }, 1),
+    (PartnerMonth { partner: "bolt", month: month("2026-02") }, 1),
+  ])
+}
+
+test "a rejection counts from its date" {
+  books = Books { ..sample_books(), rejections: [Rejection { lead: "B1", on: date("2026-02-10") }] }
+  expect books.unpaid_leads("2026-02-09").map(lead => lead.is_rejected) == [false, false, false]
+  expect books.unpaid_leads("2026-02-10").map(lead => lead.is_rejected) == [false, true, false]
+}
+
+test "a merge counts from its date, and joins all the leads of both prospects" {
+  merge = Merge { lead: "B2", same_as: "B1", on: date("2026-02-10") }
+  books = Books { ..sample_books(), merges: [merge] }
+  expect books.unpaid_leads("2026-02-09").map(lead => lead.prospect) == [0, 0, 2]
+  expect books.unpaid_leads("2026-02-10").map(lead => lead.prospect) == [0, 0, 0]
+}
+
+fn leads_with(extra: Inquiry) -> List<Lead> {
+  var books = sample_books()
+  books.inquiries.push(extra)
+  books.unpaid_leads("2026-02-01")
+}
+
+test "an inquiry that can't be settled is refused" {
+  expect leads_with(inquiry("A1", "bolt", "cy", "2027-01-01T00:00:00Z")) fails :repeated_lead("A1")
+  expect leads_with(inquiry("C1", "core", "cy", "2026-01-01T00:00:00Z")) fails :unknown_partner(
+    "C1",
+    "core",
+  )
+  expect leads_with(inquiry("A2", "acme", "cy", "2025-12-31T23:59:59Z")) fails :no_price(
+    "A2",
+    "acme",
+  )
+  expect sample_books().unpaid_leads("9999-12-01") fails :deadline_too_late("acme")
+}
+
+test "a review of a lead that doesn't exist is refused" {
+  on = date("2026-03-01")
+  books = each(
+    Books { ..sample_books(), rejections: [Rejection { lead: "X", on }] },
+    Books { ..sample_books(), merges: [Merge { lead: "X", same_as: "A1", on }] },
+    Books { ..sample_books(), merges: [Merge { lead: "A1", same_as: "X", on }] },
+  )
+  expect books.unpaid_leads("2026-02-01") fails :unknown_lead("X")
+}
