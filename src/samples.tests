@@ -2,7 +2,8 @@
 import time { Date, YearMonth }
 import ./books { Books, Inquiry, ProspectKey }
 import ./lead { Lead, LeadId, PartnerMonth, Payment }
-import ./terms { Contract, PartnerId, Terms }
+import ./replay { Standing }
+import ./terms { Contract, PartnerId, Price, Terms }
 
 pub fn date(text: Str) -> Date { Date.parse(text) else panic("a test has a bad date") }
 
@@ -56,4 +57,8 @@ pub fn sample_books() -> Books {
       inquiry("B2", "bolt", "bob", "2026-01-20T09:00:00Z"),
     ],
   }
+}
+
+pub fn payable(amount: Price, deadline: Str) -> Standing {
+  Standing { verdict: :payable, payment: Payment { amount, deadline: date(deadline) } }
 }

@@ -1,0 +1,63 @@
+// What one settlement changes, and the adjustment that follows for each partner.
+import time { Date }
+import ./books { Arrival }
+import ./lead { LeadId }
+import ./replay { Standing }
+import ./terms { Money, PartnerId, Price }
+
+pub data Statement {
+  day: Date,
+  // What the company owes each partner. If it's negative, the partner owes the company.
+  adjustments: Map<PartnerId, Money>,
+  // The leads whose standing changed, in the order that they came.
+  changes: Map<LeadId, Change>,
+}
+
+// `was` is none for a lead that hasn't been settled before.
+pub data Change { partner: PartnerId, received: Arrival, was: Standing? = none, now: Standing }
+
+// A partner's adjustment is more than Money can hold.
+pub data TooLarge { partner: PartnerId }
+
+pub fn amount_paid(standing: Standing?) -> Price { standing?.payment?.amount else 0 }
+
+// What the partner gains by this change, or loses if it's negative.
+pub fn Change.amount(self) -> Money { amount_paid(@now) - amount_paid(@was) }
+
+pub spec fn cents_gained(changes: [Change], partner: PartnerId) -> Int {
+  changes.sum(change => if change.partner == partner { change.amount().units } else { 0 })
+}
+
+// Returns an adjustment for each of `partners`, even if it's zero, and for any other with a change.
+pub fn add_up(partners: [PartnerId], changes: Map<LeadId, Change>) -> Map<PartnerId, Money> {
+  claim if succeeds {
+    every partner in partners { result.has(partner) }
+  }
+
+  claim if succeeds {
+    every partner: PartnerId {
+      (result.get(partner)?.units else 0) == cents_gained(changes.values(), partner)
+    }
+  }
+
+  var totals = Map<PartnerId, Money>()
+  for at, partner in partners {
+    invariant every done in partners[..at] { totals.has(done) }
+    invariant every _, total in totals { total == 0 }
+
+    totals[partner] = 0
+  }
+
+  for _, change in changes {
+    invariant every partner in partners { totals.has(partner) }
+    invariant every partner: PartnerId {
+      (totals.get(partner)?.units else 0)
+        == cents_gained(changes.values()[..changes.size - _rest.size()], partner)
+    }
+
+    edit total = totals.get_or_insert(change.partner, 0)
+    total = total.checked_add(change.amount()) else fail TooLarge { partner: change.partner }
+  }
+
+  totals
+}
