@@ -1,0 +1,135 @@
+// The statements that have been issued, and where they leave each lead.
+import time { Date }
+import ./books { Arrival }
+import ./lead { LeadId, Payment }
+import ./replay { Standing }
+import ./statement { Change, Statement, add_up, amount_paid, cents_gained }
+import ./terms { PartnerId }
+
+pub data Entry { partner: PartnerId, received: Arrival, standing: Standing }
+
+pub type Ledger {
+  pub readonly entries: Map<LeadId, Entry> = Map(),
+  pub readonly statements: List<Statement> = [],
+}
+  // A partner's adjustments add up to the payments that stand.
+  claim every partner: PartnerId {
+    cents_paid(@entries, partner) == @statements.sum(issued => cents_adjusted(issued, partner))
+  }
+
+pub spec fn cents_paid(entries: Map<LeadId, Entry>, partner: PartnerId) -> Int {
+  entries.values()
+    .sum(entry => if entry.partner == partner { amount_paid(entry.standing).units } else { 0 })
+}
+
+pub spec fn cents_adjusted(statement: Statement, partner: PartnerId) -> Int {
+  statement.adjustments.get(partner)?.units else 0
+}
+
+pub type LedgerError =
+  | before_last_settlement(Date)
+  | does_not_follow(LeadId)
+  | past_dispute(LeadId)
+  | wrong_adjustments(Date)
+
+LedgerError is Shown {
+  fn text(self) -> LogLine {
+    match self {
+      :before_last_settlement(last) => "the ledger is already settled up to {last}"
+      :does_not_follow(id) => "a change to lead {id} doesn't follow from the statements before it"
+      :past_dispute(id) => "a statement changes the payment for lead {id} after its deadline"
+      :wrong_adjustments(day) => "the adjustments of {day} aren't the totals of its changes"
+    }
+  }
+}
+
+pub fn Ledger.new() -> Ledger { Ledger {} }
+
+pub fn Ledger.payment_for(self, id: LeadId) -> Payment? { @entries.get(id)?.standing.payment }
+
+// Adds a statement, if it follows from those before it. This is the only way to change a ledger. To
+// restore one, record its saved statements in order.
+pub fn Ledger.record(edit self, take statement: Statement) {
+  claim if fails { identical(self, old self) }
+  claim if succeeds { identical(@statements, old @statements + [old statement]) }
+
+  // A payment past its deadline is never taken back, whatever the statement says.
+  claim every id, entry in old @entries {
+    if entry.standing.payment is some(payment) and payment.deadline < (old statement).day {
+      @entries.get(id) is some(kept)
+        and kept.partner == entry.partner
+        and kept.standing.payment == payment
+    }
+  }
+
+  @check_day(statement.day)
+  for id, change in statement.changes {
+    if not follows(change, @entries.get(id)) { fail LedgerError.does_not_follow(id) }
+    if alters_final_payment(change, statement.day) { fail LedgerError.past_dispute(id) }
+  }
+
+  if statement.adjustments != add_up(statement.adjustments.keys(), statement.changes) {
+    fail LedgerError.wrong_adjustments(statement.day)
+  }
+
+  apply(edit @entries, statement.changes)
+  @statements.push(statement)
+}
+
+// Going back in time would reopen payments that were past dispute.
+fn Ledger.check_day(self, day: Date) {
+  if @statements.last() is some(last) and day < last.day {
+    fail LedgerError.before_last_settlement(last.day)
+  }
+}
+
+fn follows(change: Change, entry: Entry?) -> Bool {
+  entry == change.was.map(standing => Entry {
+    partner: change.partner,
+    received: change.received,
+    standing,
+  })
+}
+
+fn alters_final_payment(change: Change, day: Date) -> Bool {
+  change.was?.payment is some(payment)
+    and payment.is_past_dispute(day)
+    and change.now.payment != payment
+}
+
+fn entry_after(change: Change) -> Entry {
+  Entry { partner: change.partner, received: change.received, standing: change.now }
+}
+
+fn apply(edit entries: Map<LeadId, Entry>, changes: Map<LeadId, Change>) {
+  proved require every id, change in changes { follows(change, entries.get(id)) }
+
+  claim every id: LeadId {
+    entries.get(id)
+      == if changes.get(id) is some(change) { entry_after(change) } else { (old entries).get(id) }
+  }
+
+  claim every partner: PartnerId {
+    cents_paid(entries, partner)
+      == cents_paid(old entries, partner) + cents_gained(changes.values(), partner)
+  }
+
+  for id, change in changes {
+    invariant every other: LeadId {
+      entries.get(other)
+        == if not _rest.has(other) and changes.get(other) is some(done) {
+          entry_after(done)
+        } else {
+          (old entries).get(other)
+        }
+    }
+
+    invariant every partner: PartnerId {
+      cents_paid(entries, partner)
+        == cents_paid(old entries, partner)
+          + cents_gained(changes.values()[..changes.size - _rest.size()], partner)
+    }
+
+    entries[id] = entry_after(change)
+  }
+}
