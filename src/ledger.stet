@@ -77,7 +77,7 @@ pub fn Ledger.record(edit self, take statement: Statement) {
 }
 
 // Going back in time would reopen payments that were past dispute.
-fn Ledger.check_day(self, day: Date) {
+internal fn Ledger.check_day(self, day: Date) {
   if @statements.last() is some(last) and day < last.day {
     fail LedgerError.before_last_settlement(last.day)
   }

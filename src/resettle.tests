@@ -1,0 +1,96 @@
+import ./books { Merge, Rejection }
+import ./caps { CapTooLow }
+import ./samples { date, inquiry, month, payable, sample_books }
+import ./terms { Money, PartnerId }
+
+// Pays acme for A1 until March 18, and bolt for B2 until February 21.
+fn after_january() -> Ledger {
+  var ledger = Ledger.new()
+  _ = settle(edit ledger, sample_books(), date("2026-02-01"))
+  ledger
+}
+
+fn with_a1_rejected() -> Books {
+  Books { ..sample_books(), rejections: [Rejection { lead: "A1", on: date("2026-02-10") }] }
+}
+
+fn next_statement(books: Books, day: Str) -> Statement {
+  var ledger = after_january()
+  settle(edit ledger, books, date(day))
+}
+
+fn owed(acme: Money, bolt: Money) -> Map<PartnerId, Money> {
+  Map.of_pairs([("acme", acme), ("bolt", bolt)])
+}
+
+test "the first settlement pays for each prospect's first lead" {
+  expect after_january().statements[0].adjustments == owed(acme: 40, bolt: 27.50)
+}
+
+test "every partner gets an adjustment, even when nothing has changed" {
+  statement = next_statement(sample_books(), each("2026-02-01", "2030-01-01"))
+  expect statement.changes.is_empty() and statement.adjustments == owed(acme: 0, bolt: 0)
+}
+
+test "a rejection pays a former duplicate, which shifts the other partner's cap" {
+  statement = next_statement(with_a1_rejected(), "2026-02-21")
+  expect statement.adjustments == owed(acme: -40, bolt: -2.50)
+  expect statement.changes["B1"].was == Standing { verdict: :duplicate("A1") }
+  expect statement.changes["B1"].now == payable(25, deadline: "2026-03-13")
+  expect statement.changes["B2"].now == Standing { verdict: :over_cap }
+}
+
+test "a former duplicate isn't paid if final payments have filled its month" {
+  statement = next_statement(with_a1_rejected(), "2026-02-22")
+  expect statement.adjustments == owed(acme: -40, bolt: 0)
+  expect statement.changes["B1"].now == Standing { verdict: :over_cap }
+}
+
+test "a rejection that's settled after the deadline is recorded, and moves no money" {
+  statement = next_statement(with_a1_rejected(), "2026-03-19")
+  expect statement.adjustments == owed(acme: 0, bolt: 0)
+  expect statement.changes.keys() == ["A1"] and statement.changes["A1"].now.verdict is :rejected
+}
+
+test "a merge takes back the later payment, or the earlier if only that is open, or neither" {
+  merge = Merge { lead: "B2", same_as: "A1", on: date("2026-02-10") }
+  books = Books { ..sample_books(), merges: [merge] }
+  expect next_statement(books, "2026-02-21").adjustments == owed(acme: 0, bolt: -27.50)
+  expect next_statement(books, "2026-02-22").adjustments == owed(acme: -40, bolt: 0)
+  expect next_statement(books, "2026-03-19").adjustments == owed(acme: 0, bolt: 0)
+}
+
+test "withdrawing a rejection restores the payments" {
+  var ledger = after_january()
+  _ = settle(edit ledger, with_a1_rejected(), date("2026-02-10"))
+  expect settle(edit ledger, sample_books(), date("2026-02-11")).adjustments
+    == owed(acme: 40, bolt: 2.50)
+}
+
+test "a cap can be lowered until the payments are final" {
+  var books = sample_books()
+  books.terms.partners["bolt"].caps[month("2026-01")] = 0
+  expect next_statement(books, "2026-02-21").adjustments == owed(acme: 0, bolt: -27.50)
+  expect next_statement(books, "2026-02-22") fails CapTooLow { .. }
+}
+
+test "a settled inquiry can't be dropped, or given to another partner or time" {
+  var books = sample_books()
+  books.inquiries[2] = each(
+    inquiry("B3", "bolt", "bob", "2026-01-20T09:00:00Z"),
+    inquiry("B2", "acme", "bob", "2026-01-20T09:00:00Z"),
+    inquiry("B2", "bolt", "bob", "2026-02-20T09:00:00Z"),
+  )
+  expect next_statement(books, "2026-03-01") fails AlteredInquiry { lead: "B2" }
+}
+
+test "a settlement can't be dated before the last" {
+  expect next_statement(sample_books(), "2026-01-10") fails :before_last_settlement(_)
+}
+
+test "an exclusion period can be as long as an Int allows" {
+  var books = sample_books()
+  books.terms.exclusion_days = Int.max_value()
+  books.inquiries.push(inquiry("A2", "acme", "ann", "9000-01-01T00:00:00Z"))
+  expect next_statement(books, "9000-01-01").changes["A2"].now.verdict == :duplicate("A1")
+}
