@@ -1,0 +1,48 @@
+// A statement as text for people to read.
+import time
+import unicode
+import ./replay { Standing }
+import ./statement { Statement }
+import ./terms { Money }
+
+pub fn report(statement: Statement) -> Text {
+  "Settlement of {statement.day}\n\n{changes_table(statement)}\n{adjustments_table(statement)}"
+}
+
+fn changes_table(statement: Statement) -> Text {
+  if statement.changes.is_empty() { return "No lead has changed.\n" }
+  var rows: List<List<Text>> = [["Lead", "Partner", "Received", "Amount", "Was", "Now"]]
+  for id, change in statement.changes {
+    was = if change.was is some(standing) { describe(standing) } else { "new" }
+    received = "{time.date(change.received)}"
+    rows.push([id, change.partner, received, signed(change.amount()), was, describe(change.now)])
+  }
+
+  unicode.format_table(rows, [:left, :left, :left, :right])
+}
+
+fn adjustments_table(statement: Statement) -> Text {
+  var rows: List<List<Text>> = [["Partner", "Adjustment"]]
+  for partner, amount in statement.adjustments { rows.push([partner, signed(amount)]) }
+  unicode.format_table(rows, [:left, :right])
+}
+
+fn describe(standing: Standing) -> Text {
+  verdict = match standing.verdict {
+    :payable => "payable"
+    :rejected => "rejected"
+    :duplicate(of) => "duplicate of {of}"
+    :over_cap => "over the cap"
+  }
+
+  payment = standing.payment else return verdict
+  if standing.verdict is :payable {
+    "paid, deadline {payment.deadline}"
+  } else {
+    "{verdict}, but past dispute"
+  }
+}
+
+fn signed(amount: Money) -> Text {
+  if amount > 0 { "+{amount}" } else { "{amount}" }
+}
