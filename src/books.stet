@@ -1,4 +1,5 @@
 // The company's records, and how they become the leads that are replayed.
+import csv { Csv }
 import graph { UnionFind }
 import time { Date }
 import ./caps { Caps }
@@ -17,6 +18,10 @@ pub data Rejection { lead: LeadId, on: Date }
 
 // Says that two leads came from one prospect, which joins all of both prospects' leads.
 pub data Merge { lead: LeadId, same_as: LeadId, on: Date }
+
+pub Inquiry is Csv
+pub Rejection is Csv
+pub Merge is Csv
 
 // The lists may be in any order.
 pub data Books {

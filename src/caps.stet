@@ -10,6 +10,13 @@ pub type Caps = Map<PartnerMonth, Count>
 // A month has more payments past dispute than its cap allows, so no settlement can keep both rules.
 pub data CapTooLow { month: PartnerMonth }
 
+CapTooLow is Shown {
+  fn text(self) -> LogLine {
+    PartnerMonth { partner, month } = @month
+    "partner {partner} has more payments past dispute in {month} than its cap allows"
+  }
+}
+
 pub spec fn final_count(leads: [Lead], month: PartnerMonth, day: Date) -> Int {
   leads.count(lead => lead.is_final(day) and lead.counts_toward == month)
 }

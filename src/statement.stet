@@ -19,6 +19,12 @@ pub data Change { partner: PartnerId, received: Arrival, was: Standing? = none, 
 // A partner's adjustment is more than Money can hold.
 pub data TooLarge { partner: PartnerId }
 
+TooLarge is Shown {
+  fn text(self) -> LogLine {
+    "the adjustment for partner {@partner} is too large to count"
+  }
+}
+
 pub fn amount_paid(standing: Standing?) -> Price { standing?.payment?.amount else 0 }
 
 // What the partner gains by this change, or loses if it's negative.
