@@ -1,8 +1,10 @@
-// The folder in which the command finds the books.
+// The folder in which the command finds the books, and keeps its ledger.
 import csv { Csv }
 import io
 import json
 import ./books { Books, Inquiry, Merge, Rejection }
+import ./ledger { Ledger }
+import ./saving { decode_ledger, encode_ledger }
 import ./terms { Terms }
 
 pub data BadFile { name: Text, reason: Text }
@@ -22,4 +24,19 @@ pub fn read_books(folder: Path) -> Books {
 fn read_rows<T: Csv + Owned>(folder: Path, name: Str) -> List<T> {
   text = io.read_text("{folder}/{name}")
   csv.decode<T>(text, ',') catch e { fail BadFile { name, reason: "{e}" } }
+}
+
+pub fn read_ledger(folder: Path) -> Ledger { parse_ledger(io.read("{folder}/ledger.json")) }
+
+// Saves all of the change or none of it. Other runs wait their turn, so no lead is paid by two.
+pub fn change_ledger<E>(folder: Path, change: fn(edit Ledger) fails E) {
+  io.update("{folder}/ledger.json", contents => {
+    var ledger = if contents is some(saved) { parse_ledger(saved) } else { Ledger.new() }
+    change(edit ledger)
+    encode_ledger(ledger).into_bytes()
+  })
+}
+
+fn parse_ledger(saved: [u8]) -> Ledger {
+  decode_ledger(saved) catch e { fail BadFile { name: "ledger.json", reason: "{e}" } }
 }

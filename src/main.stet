@@ -3,15 +3,17 @@ import cli
 import io
 import system
 import time { Date }
-import ./folder { BadFile, read_books }
+import ./folder { BadFile, change_ledger, read_books, read_ledger }
 import ./ledger { Ledger }
 import ./report { report }
 import ./resettle
 
 // Resettles payments for sales leads. FOLDER has terms.json, inquiries.csv, rejections.csv and
-// merges.csv.
+// merges.csv, and settlements are saved there in ledger.json.
 type Command =
-  | preview(folder: cli.File, When)  // print what a settlement would do
+  | settle(folder: cli.File, When)   // issue an adjustment for each partner
+  | preview(folder: cli.File, When)  // print what settle would, and save nothing
+  | history(folder: cli.File)        // print every settlement so far
 
 data When {
   on: Date?,  // settle as of this day, and not today in UTC
@@ -20,12 +22,35 @@ data When {
 Command is cli.Cli
 When is cli.Cli { on as "--on DATE" }
 
+// A ledger can't go back, so a mistyped year would end every dispute and block every settlement.
+data FutureDay { day: Date }
+
 // Returns what to print.
 fn run(command: Command, today: Date) -> Text {
   match command {
-    :preview(folder, when) =>
-      report(resettle.preview(Ledger.new(), read_books(folder.path()), when.on else today))
+    :settle(folder, when) => {
+      day = when.on else today
+      if day > today { fail FutureDay { day } }
+      settle(folder.path(), day)
+    }
+    :preview(folder, when) => preview(folder.path(), when.on else today)
+    :history(folder) => read_ledger(folder.path()).statements.map(report).join("\n")
   }
+}
+
+fn settle(folder: Path, day: Date) -> Text {
+  var output = ""
+  change_ledger(folder, (edit ledger) => {
+    // The books are read during this run's turn, so that old ones can't undo a newer settlement.
+    output = report(resettle.settle(edit ledger, read_books(folder), day))
+  })
+
+  output
+}
+
+fn preview(folder: Path, day: Date) -> Text {
+  ledger = read_ledger(folder) catch io.Error { reason: :missing, .. } { Ledger.new() }
+  report(resettle.preview(ledger, read_books(folder), day))
 }
 
 fn main() -> u8 {
@@ -34,10 +59,15 @@ fn main() -> u8 {
     return match e {
       io.Error(error) => io.report(2, "leads: {error}")
       BadFile(file) => io.report(2, "leads: {file.name}: {system.unquoted_line(file.reason)}")
+      FutureDay(future) =>
+        io.report(1, "leads: {future.day} is in the future, so it can only be previewed")
       else => io.report(1, "leads: {e}")
     }
   }
 
-  io.write_stdout(output) catch e { return io.report(3, "leads: output was lost: {e}") }
+  io.write_stdout(output) catch e {
+    return io.report(3, "leads: output was lost, but `leads history` has every settlement: {e}")
+  }
+
   0
 }

@@ -1,5 +1,8 @@
 // These tests run the real main on a simulated machine, with the files of example/ in books/.
-import server/scenarios { CommandResult, run_command, write_file }
+import server/scenarios {
+  CommandResult, check_all_or_nothing, check_concurrent, read_file, run_command, start_command,
+  write_file,
+}
 
 const terms: [u8] = embed "../example/terms.json"
 const inquiries: [u8] = embed "../example/inquiries.csv"
@@ -36,11 +39,12 @@ const first_report = """
 
   """
 
-test "a preview prints the statement" with scenarios {
+test "a preview prints the statement, and saves nothing" with scenarios {
   with_books(() => {
     expect run_command("preview books --on 2026-02-01") == CommandResult { stdout: first_report }
     expect run_command("preview books").stdout
       .starts_with("Settlement of {time.date(Clock.now())}\n")
+    expect read_file("books/ledger.json") is none
   })
 }
 
@@ -82,5 +86,77 @@ test "books that can't be settled are refused" with scenarios {
 test "a missing file is reported" with scenarios {
   with_books(() => {
     expect run_command("preview other") == refusal(2, `"other/terms.json": no such file or folder`)
+  })
+}
+
+fn settle_january() {
+  expect run_command("settle books --on 2026-02-01") == CommandResult { stdout: first_report }
+}
+
+test "each settlement builds on the last, and the history repeats them" with scenarios {
+  with_books(() => {
+    settle_january()
+    preview = run_command("preview books --on 2026-02-15")
+    expect preview.stdout.ends_with("acme         -80.00\nbolt          -2.50\n")
+    expect run_command("settle books --on 2026-02-15") == preview
+    expect run_command("settle books --on 2026-02-15").stdout.contains("No lead has changed.")
+    expect run_command("history books")
+      == CommandResult { stdout: "{first_report}\n{preview.stdout}" }
+  })
+}
+
+test "a refused settlement leaves the ledger as it was" with scenarios {
+  with_books(() => {
+    settle_january()
+    saved = read_file("books/ledger.json")
+    expect run_command("settle books --on 2026-01-31")
+      == refusal(1, "the ledger is already settled up to 2026-02-01")
+    expect run_command("settle books --on 2962-02-15")
+      == refusal(1, "2962-02-15 is in the future, so it can only be previewed")
+    write_file("books/terms.json", terms.replace(`"2026-01": 1`, `"2026-01": 0`))
+    expect run_command("settle books --on 2026-02-22")
+      == refusal(1, "partner bolt has more payments past dispute in 2026-01 than its cap allows")
+    expect read_file("books/ledger.json") == saved
+  })
+}
+
+test "a damaged ledger is never taken for an empty one" with scenarios {
+  command = each("settle", "preview", "history")
+  with_books(() => {
+    write_file("books/ledger.json", "")
+    result = run_command("{command} books")
+    expect result.exit_code == 2 and result.stderr.starts_with("leads: ledger.json: ")
+    expect read_file("books/ledger.json") == ""
+  })
+}
+
+test "a folder that's missing has no history" with scenarios {
+  with_books(() => {
+    expect run_command("history other") == refusal(2, `"other/ledger.json": no such file or folder`)
+  })
+}
+
+test "a settlement whose output is lost is still in the history" with scenarios {
+  with_books(() => {
+    process = start_command("settle books --on 2026-02-01")
+    process.close_output()
+    expect process.wait_for_exit(1m) == 3
+    expect run_command("history books") == CommandResult { stdout: first_report }
+  })
+}
+
+test "two runs at once act as if one ran after the other" with scenarios {
+  second = each(
+    "settle books --on 2026-02-01",
+    "settle books --on 2026-02-15",
+    "preview books --on 2026-02-15",
+  )
+  with_books(() => check_concurrent("settle books --on 2026-02-01", second))
+}
+
+test "whatever fails, a settlement is saved whole or not at all" with scenarios {
+  with_books(() => {
+    settle_january()
+    check_all_or_nothing("settle books --on 2026-02-15", reads: ["history books"])
   })
 }

@@ -16,11 +16,13 @@ AlteredInquiry is Shown {
   }
 }
 
-// Settles everything that's known at the end of `day`, and returns the statement that it recorded.
+// Settles everything that's known at the end of `day`, and returns the statement. It's safe to
+// repeat, since a second settlement on one day is only recorded if it changes something.
 pub fn settle(edit ledger: Ledger, books: Books, day: Date) -> Statement {
   claim if fails { identical(ledger, old ledger) }
 
   statement = preview(ledger, books, day)
+  if statement.changes.is_empty() and ledger.statements.last()?.day == day { return statement }
   ledger.record(statement) catch e { panic("a new statement doesn't fit its ledger: {e}") }
   statement
 }

@@ -4,5 +4,21 @@ set -eu
 
 cp -R "$(dirname "$0")/../example" books
 
-"$PROGRAM" preview books --on 2026-02-01 > out
-grep -qx 'acme  *+120.00' out
+# Several runs at once pay for each lead only once between them.
+runs=
+for run in 1 2 3 4; do
+  "$PROGRAM" settle books --on 2026-02-01 > "first.$run" &
+  runs="$runs $!"
+done
+for run in $runs; do wait "$run"; done
+test "$(cat first.* | grep -cx 'acme  *+120.00')" = 1
+test "$(cat first.* | grep -cx 'acme  *0.00')" = 3
+
+"$PROGRAM" settle books --on 2026-02-15 > second
+grep -qx 'acme  *-80.00' second
+grep -qx 'bolt  *-2.50' second
+
+"$PROGRAM" settle books --on 2026-04-01 > third
+grep -q '^A2 .* 0.00 .*rejected, but past dispute$' third
+
+test "$("$PROGRAM" history books | grep -c '^Settlement of')" = 3
