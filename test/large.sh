@@ -1,0 +1,52 @@
+#!/bin/sh
+# Settles a year of inquiries, and then a cascade that runs through all of them.
+set -eu
+
+count=${1:-200000}
+mkdir books
+
+# The leads come at even steps through 2025, from 200 partners. Each prospect asks twice in a row,
+# first through an even partner and then through the next odd one.
+awk -v count="$count" 'BEGIN {
+  print "lead,partner,prospect,received"
+  for (i = count - 1; i >= 0; i--) {
+    day = int(i * 336 / count)
+    if (i % 2 == 1) day = int((i - 1) * 336 / count)
+    printf "L%d,p%d,person%d,2025-%02d-%02dT12:00:0%dZ\n",
+      i, i % 200, int(i / 2), int(day / 28) + 1, day % 28 + 1, i % 2
+  }
+}' > books/inquiries.csv
+awk 'BEGIN {
+  printf "{\"exclusion_days\": 400, \"partners\": {"
+  for (p = 0; p < 200; p++)
+    printf "%s\"p%d\": {\"dispute_days\": 30, \"prices\": {\"2025-01-01\": 2}, %s}",
+      (p ? "," : ""), p, (p % 2 ? "\"caps\": {\"2025-01\": 10}" : "\"caps\": {}")
+  print "}}"
+}' > books/terms.json
+
+# Every first lead is rejected on January 10, and all the prospects are merged on January 20.
+awk -v count="$count" 'BEGIN {
+  print "lead,on"
+  for (i = 0; i < count; i += 2) printf "L%d,2026-01-10\n", i
+}' > books/rejections.csv
+awk -v count="$count" 'BEGIN {
+  print "lead,same_as,on"
+  for (i = count - 2; i > 0; i -= 2) printf "L%d,L%d,2026-01-20\n", i, i - 2
+}' > books/merges.csv
+
+# Settles on a day, and checks the sum of the adjustments.
+expect_total() {
+  "$PROGRAM" settle books --on "$1" > out
+  total=$(awk '/^p[0-9]+ / { sum += $2 } END { printf "%d", sum }' out)
+  [ "$total" = "$2" ] || { echo "$1: expected a total of $2, but got $total"; exit 1; }
+}
+
+capped=$((100 * 12 * 10 * 2))  # What the odd partners earn when each of their months is full.
+expect_total 2026-01-01 "$count"
+expect_total 2026-01-10 $((capped - count))
+expect_total 2026-01-20 $((2 - capped))
+
+"$PROGRAM" preview books --on 2026-12-31 > out
+grep -qx 'No lead has changed.' out
+"$PROGRAM" history books > out
+test "$(grep -c '^Settlement of' out)" = 3
