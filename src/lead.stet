@@ -24,6 +24,9 @@ pub data Lead {
 
 // Whether the lead has a payment that can no longer be taken back.
 pub fn Lead.is_final(self, day: Date) -> Bool {
+  // The replay's claims lean on this function, so its meaning is pinned here.
+  claim result == (@paid is some(payment) and day > payment.deadline)
+
   @paid is some(payment) and payment.is_past_dispute(day)
 }
 

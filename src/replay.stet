@@ -51,7 +51,7 @@ pub fn replay(leads: [Lead], period: Duration, caps: Caps, day: Date) -> List<St
     }
   }
 
-  // A lead is refused only for a reason that's true, and a rejection is never overlooked.
+  // A lead is refused only for a reason that's true, and a rejected one is never payable.
   claim if succeeds {
     every i, lead in leads {
       match result[i].verdict {
