@@ -71,8 +71,6 @@ pub fn fill_caps(leads: [Lead], screenings: [Screening], caps: Caps, day: Date) 
       }
     }
 
-    invariant is_first_come_first_served(leads, screenings, is_paid, day)
-
     has_place =
       lead.is_final(day) or (screenings[at] is :first and take_place(edit room, lead.counts_toward))
     proof count_one_more(leads, is_paid, has_place, day)

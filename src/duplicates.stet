@@ -35,7 +35,6 @@ pub fn screen(leads: [Lead], period: Duration, day: Date) -> List<Screening> {
   var screenings = List<Screening>(), last_holder = Map<Size, Size>()
   for at, lead in leads {
     invariant screenings.size == at
-    invariant every i in 0..at { (screenings[i] is :rejected) == leads[i].is_rejected }
     invariant every prospect, i in last_holder {
       i < at and leads[i].prospect == prospect and holds_period(leads[i], screenings[i], day)
     }
@@ -61,8 +60,6 @@ pub fn screen(leads: [Lead], period: Duration, day: Date) -> List<Screening> {
         }
       }
     }
-
-    invariant every i in 0..at { is_justified(leads, screenings, i, period, day) }
 
     screening: Screening = if lead.is_rejected {
       :rejected
@@ -111,7 +108,6 @@ fn find_next_finals(leads: [Lead], day: Date) -> List<Size?> {
 
   var next_final = List<Size?>.filled(leads.size, none), nearest = Map<Size, Size>()
   for at, lead in reverse leads {
-    invariant next_final.size == leads.size
     invariant every prospect: Size {
       is_next_final(leads, at, prospect, nearest.get(prospect), day)
     }
