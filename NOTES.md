@@ -27,3 +27,25 @@ SPEC.md is silent on these. Each has the answer that the program gives today.
 5. A rejected lead isn't paid, unless its payment was already past dispute.
 6. A partner's adjustments add up to exactly the payments that stand, so settling again with nothing
    new moves no money.
+
+## Other rules
+- The exclusion period is the same for all partners. It runs for whole days of 24 hours from the
+  first inquiry's time, and a duplicate doesn't lengthen it.
+- Inquiries that came in the same microsecond are taken in the order of their lead ids, as text.
+- Prospects, leads and partners are compared exactly as they're written, so two spellings of an
+  address are two prospects until they're merged.
+- A merge joins all the leads of both prospects, and holds even if a lead that it names is rejected.
+- A lead earns the price of the day it came, and counts toward the cap of the month it came, whenever
+  it's paid. A cap counts leads, not money. Months before a partner's first cap have none.
+- A payment can still be taken back on the day of its deadline. A change to `dispute_days` doesn't
+  move the deadline of a payment that's been made.
+- If a price is corrected, a payment that's still open is replaced, and gets a new deadline.
+- Inquiries, rejections and merges dated after a settlement wait for a later one. One that's reported
+  late takes effect at the next. Deleting a rejection or a merge withdraws it.
+- An inquiry that's been settled has to stay in the books, with the same partner and time. To correct
+  one, reject it and add another.
+- The whole settlement is refused for a repeated lead id, a review of an unknown lead, or an inquiry
+  with no contract or no price.
+- A settlement can't be dated before the last one, and the command won't save one dated after today.
+  Any day in between is allowed, and deadlines are judged as of that day.
+- A second settlement on one day is only recorded if it changes something.
