@@ -1,5 +1,6 @@
-import ./books { Merge, Rejection }
+import ./books { Inquiry, Merge, Rejection }
 import ./caps { CapTooLow }
+import ./replay { Verdict }
 import ./samples { date, inquiry, month, payable, sample_books }
 import ./terms { Money, PartnerId }
 
@@ -93,4 +94,30 @@ test "an exclusion period can be as long as an Int allows" {
   books.terms.exclusion_days = Int.max_value()
   books.inquiries.push(inquiry("A2", "acme", "ann", "9000-01-01T00:00:00Z"))
   expect next_statement(books, "9000-01-01").changes["A2"].now.verdict == :duplicate("A1")
+}
+
+// What becomes of Ann's second inquiry, if her first came at 09:00 on January 1.
+fn second_verdict(received: Str) -> Verdict {
+  inquiries: List<Inquiry> = [
+    inquiry("A1", "acme", "ann", "2026-01-01T09:00:00Z"),
+    inquiry("A2", "acme", "ann", received),
+  ]
+  books = Books { ..sample_books(), inquiries }
+  preview(Ledger.new(), books, date("2026-02-01")).changes["A2"].now.verdict
+}
+
+test "a period of 30 days lasts 720 hours, to the microsecond" {
+  expect second_verdict("2026-01-30T09:00:00Z") == :duplicate("A1")
+  expect second_verdict("2026-01-31T08:59:59.999999Z") == :duplicate("A1")
+  expect second_verdict("2026-01-31T09:00:00Z") == :payable
+}
+
+test "a duplicate of a lead that's rejected becomes a duplicate of the next" {
+  var books = with_a1_rejected(), ledger = Ledger.new()
+  books.inquiries.push(inquiry("A2", "acme", "ann", "2026-01-09T09:00:00Z"))
+  _ = settle(edit ledger, books, date("2026-02-01"))
+  change = settle(edit ledger, books, date("2026-02-10")).changes["A2"]
+  expect change.was == Standing { verdict: :duplicate("A1") }
+  expect change.now == Standing { verdict: :duplicate("B1") }
+  expect ledger.entries["A2"].standing == change.now
 }
