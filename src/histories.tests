@@ -1,14 +1,17 @@
-// Generates books that change as the days go by.
+// Generates books that change as the days go by, in every way that NOTES.md allows.
 import random { Rng }
 import time { Date }
-import ./books { Books, Inquiry, Merge, Rejection }
+import ./books { Books, Inquiry, Merge, ProspectKey, Rejection }
 import ./terms { Contract, Money, PartnerId, Terms }
 
 const partners: List<PartnerId> = ["acme", "bolt", "core"]
 
-// A short history that starts here crosses the end of a month.
-const first_day = Date { year: 2026, month: 1, day: 10 }
+// A short history that starts here crosses the ends of a month and of a year.
+const first_day = Date { year: 2025, month: 12, day: 20 }
 const long_ago = Date { year: 2025, month: 1, day: 1 }
+
+// How far an inquiry is from a time at which some rule's answer changes.
+const near_misses = [-1h, -1us, 0s, 1us, 1h]
 
 pub data History { books: Books, today: Date }
 
@@ -16,33 +19,33 @@ pub fn days_after(day: Date, days: Int) -> Date {
   day.plus_days(days) else panic("a history is short")
 }
 
-fn contract(dispute_days: Size, cents: Size, cap: Size) -> Contract {
-  Contract {
-    dispute_days,
-    prices: Map.of_pairs([(long_ago, Money.units(cents))]),
-    caps: Map.of_pairs([(long_ago.year_month(), cap)]),
-  }
+fn contract(dispute_days: Size, cents: Size, cap: Size?) -> Contract {
+  var terms = Contract { dispute_days, prices: Map.of_pairs([(long_ago, Money.units(cents))]) }
+  if cap is some(count) { terms.caps[long_ago.year_month()] = count }
+  terms
 }
 
-pub fn History.new() -> History {
+pub fn History.new(edit rng: Rng) -> History {
   contracts: Map<PartnerId, Contract> = Map.of_pairs([
+    (partners[2], contract(dispute_days: 25, cents: 0, cap: none)),
     (partners[0], contract(dispute_days: 0, cents: 4000, cap: 2)),
     (partners[1], contract(dispute_days: 6, cents: 2500, cap: 3)),
-    (partners[2], contract(dispute_days: 25, cents: 0, cap: 99)),
   ])
-  terms = Terms { exclusion_days: 10, partners: contracts }
+  terms = Terms { exclusion_days: any_period(edit rng), partners: contracts }
   History { books: Books { terms, inquiries: [] }, today: first_day }
 }
 
 // Makes one thing happen.
 pub fn History.advance(edit self, edit rng: Rng) {
-  match if @books.inquiries.is_empty() { 0 } else { rng.below(20) } {
-    0..=8 => @add_inquiry(edit rng)
-    9..=11 => @toggle_rejection(edit rng)
-    12 => @add_merge(edit rng)
-    13 => @books.terms.partners[pick(partners, edit rng)].prices[long_ago] =
-      Money.units(rng.below(3) * 1250)
-    14 => @books.terms.partners[pick(partners, edit rng)].caps[long_ago.year_month()] = rng.below(6)
+  match if @books.inquiries.is_empty() { 0 } else { rng.below(32) } {
+    0..=12 => @add_inquiry(edit rng)
+    13..=15 => @add_rejection(edit rng)
+    16..=17 => @add_merge(edit rng)
+    18 => remove_any(edit @books.rejections, edit rng)
+    19 => remove_any(edit @books.merges, edit rng)
+    20 => @books.inquiries[rng.below(@books.inquiries.size)].prospect = any_prospect(edit rng)
+    21 => @books.terms.exclusion_days = any_period(edit rng)
+    22..=25 => @change_contract(edit rng)
     else => @today = days_after(@today, rng.below(8))
   }
 }
@@ -56,26 +59,58 @@ pub fn History.raise_caps(edit self) {
 
 fn pick<T: Copy + Owned>(choices: [T], edit rng: Rng) -> T { choices[rng.below(choices.size)] }
 
-// An inquiry may be reported late.
+fn remove_any<T: Owned>(edit items: List<T>, edit rng: Rng) {
+  if not items.is_empty() { _ = items.remove(rng.below(items.size)) }
+}
+
+fn any_period(edit rng: Rng) -> Int { pick([1, 2, 5, 10, 10, 30], edit rng) }
+
+fn any_prospect(edit rng: Rng) -> ProspectKey { "prospect {rng.below(8)}" }
+
+// What's in the books may have been reported late, or be dated ahead.
+fn History.nearby_day(self, edit rng: Rng) -> Date { days_after(@today, rng.between(-14, 5)) }
+
 fn History.add_inquiry(edit self, edit rng: Rng) {
+  day = @nearby_day(edit rng)
+  var prospect = any_prospect(edit rng), edge = day.start_of_day()
+  match rng.below(6) {
+    0 => edge += 1us * rng.below(86_400_000_000)
+    1 => edge = day.with_day(1).start_of_day()
+    2..=3 => if rng.choice(@books.inquiries) is some(other) {
+      // The prospect asks again at the same time, or a period before or after.
+      prospect = other.prospect
+      edge = other.received + 24h * @books.terms.exclusion_days * rng.between(-1, 1)
+    }
+    else => {}
+  }
+
   @books.inquiries.push(Inquiry {
     lead: "L{@books.inquiries.size}",
     partner: pick(partners, edit rng),
-    prospect: "prospect {rng.below(8)}",
-    received: days_after(@today, -rng.below(15)).start_of_day(),
+    prospect,
+    received: max(edge + pick(near_misses, edit rng), long_ago.start_of_day()),
   })
 }
 
-fn History.toggle_rejection(edit self, edit rng: Rng) {
+// A lead may be rejected more than once.
+fn History.add_rejection(edit self, edit rng: Rng) {
   lead = pick(@books.inquiries, edit rng).lead
-  if @books.rejections.any(rejection => rejection.lead == lead) {
-    @books.rejections.retain(rejection => rejection.lead != lead)
-  } else {
-    @books.rejections.push(Rejection { lead, on: @today })
-  }
+  @books.rejections.push(Rejection { lead, on: @nearby_day(edit rng) })
 }
 
 fn History.add_merge(edit self, edit rng: Rng) {
   (one, other) = (pick(@books.inquiries, edit rng), pick(@books.inquiries, edit rng))
-  @books.merges.push(Merge { lead: one.lead, same_as: other.lead, on: @today })
+  @books.merges.push(Merge { lead: one.lead, same_as: other.lead, on: @nearby_day(edit rng) })
+}
+
+// A price or a cap may be added for any date, so the schedules end up out of order.
+fn History.change_contract(edit self, edit rng: Rng) {
+  start = if rng.chance(0.2) { long_ago } else { @nearby_day(edit rng) }
+  edit terms = @books.terms.partners[pick(partners, edit rng)]
+  match rng.below(8) {
+    0..=2 => terms.prices[start] = Money.units(rng.below(3) * 1250)
+    3..=5 => terms.caps[start.year_month()] = rng.below(6)
+    6 => terms.caps[start.year_month()] = none
+    else => terms.dispute_days = pick([0, 1, 6, 25], edit rng)
+  }
 }

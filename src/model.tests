@@ -2,13 +2,14 @@
 // none of its code. The ledger is also held to SPEC.md's three rules, without the model's verdicts.
 import random { Rng }
 import time { Date }
-import ./books { Books, Inquiry }
+import ./books { Books, Rejection }
 import ./caps { CapTooLow }
 import ./histories { History, days_after }
 import ./lead { LeadId, Payment }
 import ./ledger { Ledger }
 import ./replay { Standing }
 import ./resettle { preview, settle }
+import ./saving { decode_ledger, encode_ledger }
 import ./statement { Statement }
 
 type Standings = Map<LeadId, Standing>
@@ -149,21 +150,30 @@ fn expect_no_harm(ledger: Ledger, rows: [Row]) {
   }
 }
 
-// Neither the passing of time nor the order of the books moves any money.
+// Neither the order of the books nor the passing of time moves any money.
 fn expect_at_rest(ledger: Ledger, history: History, edit rng: Rng) {
   var books = copy history.books
   rng.shuffle(edit books.inquiries)
+  rng.shuffle(edit books.rejections)
   rng.shuffle(edit books.merges)
   expect preview(ledger, books, history.today).changes.is_empty()
+
+  // Whatever is dated ahead would be news on a later day, so it's withdrawn or rejected.
+  books.rejections.retain(rejection => rejection.on <= history.today)
+  books.merges.retain(merge => merge.on <= history.today)
+  for inquiry in books.inquiries.filter(inquiry => not ledger.entries.has(inquiry.lead)) {
+    books.rejections.push(Rejection { lead: inquiry.lead, on: history.today })
+  }
+
   later = preview(ledger, books, days_after(history.today, rng.below(30)))
   expect later.changes.all((_, change) => change.was?.payment == change.now.payment)
 }
 
-test "any history settles as the model does" (seed: Int) {
-  var rng = random.new(seed), history = History.new()
+fn expect_history_settles(seed: Int) {
+  var rng = random.new(seed), history = History.new(edit rng)
   var ledger = Ledger.new(), before = Standings()
   for _ in 0..12 {
-    for _ in 0..rng.below(9) { history.advance(edit rng) }
+    for _ in 0..rng.below(12) { history.advance(edit rng) }
     rows = rows_on(history.books, before, history.today)
     after = model_standings(rows) else {
       expect settle(edit ledger, history.books, history.today) fails CapTooLow { .. }
@@ -178,4 +188,11 @@ test "any history settles as the model does" (seed: Int) {
     expect_at_rest(ledger, history, edit rng)
     before = after
   }
+
+  expect decode_ledger(encode_ledger(ledger)) == ledger
 }
+
+test "any history settles as the model does" (seed: Int) { expect_history_settles(seed) }
+
+// A quick run only generates a few seeds, which is too few to meet the rarer cases.
+test "a hundred fixed histories settle as the model does" { expect_history_settles(each(0..100)) }
