@@ -24,11 +24,25 @@ pub Terms is Json
 
 // Returns none before the first price.
 pub fn Contract.price_on(self, day: Date) -> Price? {
+  claim (result is none) == every start, _ in @prices { day < start }
+  claim every start, price in @prices {
+    if start <= day and every other, _ in @prices { other <= start or day < other } {
+      result == price
+    }
+  }
+
   @prices[try latest_start(@prices.keys(), day)]
 }
 
 // Returns none if the month has no cap.
 pub fn Contract.cap_in(self, month: YearMonth) -> Count? {
+  claim if every start, _ in @caps { month < start } { result is none }
+  claim every start, cap in @caps {
+    if start <= month and every other, _ in @caps { other <= start or month < other } {
+      result == cap
+    }
+  }
+
   @caps[try latest_start(@caps.keys(), month)]
 }
 
