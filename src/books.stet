@@ -3,6 +3,7 @@ import csv { Csv }
 import graph { UnionFind }
 import time { Date }
 import ./caps { Caps }
+import ./facts
 import ./lead { Lead, LeadId, PartnerMonth, Payment, is_in_order }
 import ./terms { PartnerId, Terms }
 
@@ -90,9 +91,20 @@ pub fn Books.caps_for(self, leads: [Lead]) -> Caps {
   caps
 }
 
+spec fn Books.is_index(self, positions: Map<LeadId, Size>) -> Bool {
+  (every at, inquiry in @inquiries { positions.get(inquiry.lead) == at })
+    and every id, at in positions { at < @inquiries.size and @inquiries[at].lead == id }
+}
+
 fn Books.positions_by_lead(self) -> Map<LeadId, Size> {
+  claim succeeds == facts.has_no_repeated_lead(self)
+  claim if succeeds { @is_index(result) }
+
   var positions = Map<LeadId, Size>()
   for at, inquiry in @inquiries {
+    invariant every i in 0..at { positions.get(@inquiries[i].lead) == i }
+    invariant every id, i in positions { i < at and @inquiries[i].lead == id }
+
     if positions.has(inquiry.lead) { fail BooksError.repeated_lead(inquiry.lead) }
     positions[inquiry.lead] = at
   }
@@ -107,12 +119,46 @@ fn position_of(id: LeadId, positions: Map<LeadId, Size>) -> Size {
 
 // Numbers the inquiries so that two have the same number just if they're from one prospect.
 fn Books.prospect_numbers(self, positions: Map<LeadId, Size>, day: Date) -> List<Size> {
+  proved require @is_index(positions)
+
+  claim succeeds == every merge in @merges {
+    facts.has_lead(self, merge.lead) and facts.has_lead(self, merge.same_as)
+  }
+
+  claim if succeeds { facts.is_numbering(self, result, day) }
+  claim if succeeds {
+    every i, a in @inquiries {
+      every j, b in @inquiries {
+        (result[i] == result[j]) == facts.is_same_prospect(self, a.lead, b.lead, day)
+      }
+    }
+  }
+
   var prospects = UnionFind.new(), first_with_key = Map<Text, Size>()
   for at, inquiry in @inquiries {
+    invariant @joins_only_one_prospect(prospects, day)
+    invariant every key, i in first_with_key { i < at and @inquiries[i].prospect == key }
+    invariant every i in 0..at {
+      first_with_key.get(@inquiries[i].prospect) is some(first)
+        and prospects.smallest_in_set(i) == prospects.smallest_in_set(first)
+    }
+
     _ = prospects.union(at, first_with_key.get_or_insert(inquiry.prospect, at))
   }
 
-  for merge in @merges {
+  for at, merge in @merges {
+    invariant @joins_only_one_prospect(prospects, day)
+    invariant every i, inquiry in @inquiries {
+      first_with_key.get(inquiry.prospect) is some(first)
+        and prospects.smallest_in_set(i) == prospects.smallest_in_set(first)
+    }
+
+    invariant every done in @merges[..at] {
+      positions.get(done.lead) is some(i)
+        and positions.get(done.same_as) is some(j)
+        and if done.on <= day { prospects.smallest_in_set(i) == prospects.smallest_in_set(j) }
+    }
+
     (one, other) = (position_of(merge.lead, positions), position_of(merge.same_as, positions))
     if merge.on <= day { _ = prospects.union(one, other) }
   }
@@ -120,9 +166,35 @@ fn Books.prospect_numbers(self, positions: Map<LeadId, Size>, day: Date) -> List
   prospects.labels(@inquiries.size)
 }
 
+spec fn Books.joins_only_one_prospect(self, prospects: UnionFind, day: Date) -> Bool {
+  every numbers: List<Size> {
+    if facts.is_numbering(self, numbers, day) {
+      every at in 0..numbers.size {
+        root = prospects.smallest_in_set(at)
+        0 <= root < numbers.size and numbers[root] == numbers[at]
+      }
+    }
+  }
+}
+
 fn Books.rejected_flags(self, positions: Map<LeadId, Size>, day: Date) -> List<Bool> {
+  proved require @is_index(positions)
+
+  claim succeeds == every rejection in @rejections { facts.has_lead(self, rejection.lead) }
+  claim if succeeds {
+    result.size == @inquiries.size and every at, inquiry in @inquiries {
+      result[at] == facts.is_rejected(self, inquiry.lead, day)
+    }
+  }
+
   var is_rejected = List.filled(@inquiries.size, false)
-  for rejection in @rejections {
+  for done, rejection in @rejections {
+    invariant every earlier in @rejections[..done] { positions.has(earlier.lead) }
+    invariant every i, inquiry in @inquiries {
+      is_rejected[i]
+        == any earlier in @rejections[..done] { earlier.lead == inquiry.lead and earlier.on <= day }
+    }
+
     at = position_of(rejection.lead, positions)
     if rejection.on <= day { is_rejected[at] = true }
   }
