@@ -54,13 +54,33 @@ BooksError is Shown {
 // Returns the leads as they were known at the end of `day`, in the order that they came, with ties
 // in order of id. `paid` gives a lead's standing payment.
 pub fn Books.leads_on(self, day: Date, paid: fn(LeadId) -> Payment?) -> List<Lead> {
-  claim if succeeds { is_in_order(result) }
+  claim succeeds == facts.is_complete(self, day)
+  claim if succeeds { is_in_order(result) and @agrees_with(result, day) }
+  claim if succeeds {
+    every lead in result { lead.paid == paid(lead.id) }
+  }
 
   positions = @positions_by_lead()
   prospects = @prospect_numbers(positions, day)
   is_rejected = @rejected_flags(positions, day)
   var leads = List<Lead>()
   for at, inquiry in @inquiries {
+    invariant leads.all_distinct(lead => lead.id)
+    invariant every lead in leads {
+      positions.get(lead.id) is some(i)
+        and i < at
+        and lead.prospect == prospects[i]
+        and @describes(lead, day)
+        and lead.paid == paid(lead.id)
+    }
+
+    invariant every done in @inquiries[..at] {
+      if facts.has_come(done, day) {
+        facts.new_payment(self, done.partner, done.received, day) is not none
+          and any lead in leads { lead.id == done.lead }
+      }
+    }
+
     if time.date(inquiry.received) > day { continue }
     leads.push(Lead {
       id: inquiry.lead,
@@ -80,10 +100,48 @@ pub fn Books.leads_on(self, day: Date, paid: fn(LeadId) -> Payment?) -> List<Lea
   leads
 }
 
+// There's one lead for each inquiry that has come, and each says what the books do.
+pub spec fn Books.agrees_with(self, leads: [Lead], day: Date) -> Bool {
+  leads.all_distinct(lead => lead.id)
+    and every inquiry in @inquiries {
+      if facts.has_come(inquiry, day) {
+        any lead in leads { lead.id == inquiry.lead }
+      }
+    }
+    and every lead in leads { @describes(lead, day) }
+    and every a in leads {
+      every b in leads {
+        (a.prospect == b.prospect) == facts.is_same_prospect(self, a.id, b.id, day)
+      }
+    }
+}
+
+pub spec fn Books.describes(self, lead: Lead, day: Date) -> Bool {
+  partner = lead.counts_toward.partner
+  facts.has_inquiry(self, lead.id, partner, lead.received, day)
+    and lead.counts_toward.month == facts.month_of(lead.received)
+    and lead.is_rejected == facts.is_rejected(self, lead.id, day)
+    and lead.offer == facts.new_payment(self, partner, lead.received, day)
+}
+
 // Returns the cap of each month that these leads count toward.
 pub fn Books.caps_for(self, leads: [Lead]) -> Caps {
+  claim every month, cap in result { facts.cap_for(self, month.partner, month.month) == cap }
+  claim every lead in leads {
+    result.get(lead.counts_toward)
+      == facts.cap_for(self, lead.counts_toward.partner, lead.counts_toward.month)
+  }
+
   var caps = Caps()
-  for month in Set.of(leads.map(lead => lead.counts_toward)) {
+  months = Set.of(leads.map(lead => lead.counts_toward))
+  for month in months {
+    // Without these, the proof takes a long search.
+    invariant every done, cap in caps { facts.cap_for(self, done.partner, done.month) == cap }
+    invariant every lead in leads {
+      done = lead.counts_toward
+      _rest.has(done) or caps.get(done) == facts.cap_for(self, done.partner, done.month)
+    }
+
     contract = @terms.partners.get(month.partner) else panic("the leads came from these books")
     if contract.cap_in(month.month) is some(cap) { caps[month] = cap }
   }
@@ -204,6 +262,11 @@ fn Books.rejected_flags(self, positions: Map<LeadId, Size>, day: Date) -> List<B
 
 // The price is that of the day the lead came, but the time to dispute runs from the payment.
 fn Books.offer_for(self, inquiry: Inquiry, day: Date) -> Payment {
+  claim succeeds == (facts.new_payment(self, inquiry.partner, inquiry.received, day) is not none)
+  claim if succeeds {
+    result == facts.new_payment(self, inquiry.partner, inquiry.received, day)
+  }
+
   contract = @terms.partners.get(inquiry.partner)
     else fail BooksError.unknown_partner(inquiry.lead, inquiry.partner)
   amount = contract.price_on(time.date(inquiry.received))

@@ -2,7 +2,8 @@
 // no code with what prepares a settlement.
 import time { Date, YearMonth }
 import ./books { Books, Inquiry }
-import ./lead { LeadId }
+import ./lead { LeadId, Payment }
+import ./terms { Count, PartnerId }
 
 pub spec fn has_come(inquiry: Inquiry, day: Date) -> Bool { time.date(inquiry.received) <= day }
 
@@ -45,4 +46,52 @@ pub spec fn has_lead(books: Books, id: LeadId) -> Bool {
 
 pub spec fn has_no_repeated_lead(books: Books) -> Bool {
   books.inquiries.all_distinct(inquiry => inquiry.lead)
+}
+
+// The month that an inquiry counts toward.
+pub spec fn month_of(received: Moment) -> YearMonth {
+  YearMonth { year: time.date(received).year, month: time.date(received).month }
+}
+
+pub spec fn cap_for(books: Books, partner: PartnerId, month: YearMonth) -> Count? {
+  (try books.terms.partners.get(partner)).cap_in(month)
+}
+
+// What a settlement on `day` would pay for an inquiry, or none if the terms don't say.
+pub spec fn new_payment(books: Books, partner: PartnerId, received: Moment, day: Date) -> Payment? {
+  contract = try books.terms.partners.get(partner)
+  Payment {
+    amount: try contract.price_on(time.date(received)),
+    deadline: try day.plus_days(contract.dispute_days),
+  }
+}
+
+// No lead is repeated, every review names a lead, and the terms cover each inquiry that has come.
+pub spec fn is_complete(books: Books, day: Date) -> Bool {
+  has_no_repeated_lead(books)
+    and every rejection in books.rejections { has_lead(books, rejection.lead) }
+    and every merge in books.merges {
+      has_lead(books, merge.lead) and has_lead(books, merge.same_as)
+    }
+    and every inquiry in books.inquiries {
+      if has_come(inquiry, day) {
+        new_payment(books, inquiry.partner, inquiry.received, day) is not none
+      }
+    }
+}
+
+// Whether the books have this inquiry, and it has come by the end of `day`.
+pub spec fn has_inquiry(
+  books: Books,
+  id: LeadId,
+  partner: PartnerId,
+  received: Moment,
+  day: Date,
+) -> Bool {
+  any inquiry in books.inquiries {
+    inquiry.lead == id
+      and inquiry.partner == partner
+      and inquiry.received == received
+      and has_come(inquiry, day)
+  }
 }
