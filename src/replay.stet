@@ -51,12 +51,37 @@ pub fn replay(leads: [Lead], period: Duration, caps: Caps, day: Date) -> List<St
     }
   }
 
+  // A payment keeps its deadline unless its amount changes, and a new one gets the full time.
+  claim if succeeds {
+    every i, lead in leads {
+      if not lead.is_final(day) and result[i].payment is some(payment) {
+        payment == if lead.paid?.amount == lead.offer.amount { lead.paid } else { lead.offer }
+      }
+    }
+  }
+
+  // A first lead shuts out the others in its period, even if it's over its cap.
+  claim if succeeds {
+    every j in 0..leads.size {
+      every i in 0..j {
+        if (result[i].verdict is :payable | :over_cap or leads[i].is_final(day))
+            and (result[j].verdict is :payable | :over_cap or leads[j].is_final(day))
+            and share_period(leads[i], leads[j], period) {
+          leads[i].is_final(day) and leads[j].is_final(day)
+        }
+      }
+    }
+  }
+
   // A lead is refused only for a reason that's true, and a rejected one is never payable.
+  claim if succeeds {
+    every i, lead in leads { (result[i].verdict is :rejected) == lead.is_rejected }
+  }
+
   claim if succeeds {
     every i, lead in leads {
       match result[i].verdict {
-        :payable => not lead.is_rejected
-        :rejected => lead.is_rejected
+        :payable | :rejected => true
         :duplicate(id) => any k, other in leads {
           k != i
             and other.id == id
