@@ -7,9 +7,10 @@ import ./statement { Change, Statement, add_up, amount_paid, cents_gained }
 import ./terms { PartnerId }
 
 pub data Entry { partner: PartnerId, received: Arrival, standing: Standing }
+pub type Entries = Map<LeadId, Entry>
 
 pub type Ledger {
-  pub readonly entries: Map<LeadId, Entry> = Map(),
+  pub readonly entries: Entries = Map(),
   pub readonly statements: List<Statement> = [],
 }
   // A partner's adjustments add up to the payments that stand.
@@ -17,13 +18,21 @@ pub type Ledger {
     cents_paid(@entries, partner) == @statements.sum(issued => cents_adjusted(issued, partner))
   }
 
-pub spec fn cents_paid(entries: Map<LeadId, Entry>, partner: PartnerId) -> Int {
+pub spec fn cents_paid(entries: Entries, partner: PartnerId) -> Int {
   entries.values()
     .sum(entry => if entry.partner == partner { amount_paid(entry.standing).units } else { 0 })
 }
 
 pub spec fn cents_adjusted(statement: Statement, partner: PartnerId) -> Int {
   statement.adjustments.get(partner)?.units else 0
+}
+
+// Whether making these changes to the entries `before` gives the entries `after`.
+pub spec fn leads_to(before: Entries, changes: Map<LeadId, Change>, after: Entries) -> Bool {
+  every id: LeadId {
+    after.get(id)
+      == if changes.get(id) is some(change) { entry_after(change) } else { before.get(id) }
+  }
 }
 
 pub type LedgerError =
@@ -52,6 +61,7 @@ pub fn Ledger.payment_for(self, id: LeadId) -> Payment? { @entries.get(id)?.stan
 pub fn Ledger.record(edit self, take statement: Statement) {
   claim if fails { identical(self, old self) }
   claim if succeeds { identical(@statements, old @statements + [old statement]) }
+  claim if succeeds { leads_to(old @entries, (old statement).changes, @entries) }
 
   // A payment past its deadline is never taken back, whatever the statement says.
   claim every id, entry in old @entries {
@@ -101,14 +111,10 @@ fn entry_after(change: Change) -> Entry {
   Entry { partner: change.partner, received: change.received, standing: change.now }
 }
 
-fn apply(edit entries: Map<LeadId, Entry>, changes: Map<LeadId, Change>) {
+fn apply(edit entries: Entries, changes: Map<LeadId, Change>) {
   proved require every id, change in changes { follows(change, entries.get(id)) }
 
-  claim every id: LeadId {
-    entries.get(id)
-      == if changes.get(id) is some(change) { entry_after(change) } else { (old entries).get(id) }
-  }
-
+  claim leads_to(old entries, changes, entries)
   claim every partner: PartnerId {
     cents_paid(entries, partner)
       == cents_paid(old entries, partner) + cents_gained(changes.values(), partner)

@@ -1,8 +1,12 @@
 // The library's main calls, which bring a ledger up to date with the books.
+part proofs/resettle
+
 import time { Date }
 import ./books { Books }
-import ./lead { Lead, LeadId }
-import ./ledger { Ledger }
+import ./caps { Caps }
+import ./lead { Lead, LeadId, PartnerMonth, is_in_order, share_period }
+import ./ledger { Entries, Entry, Ledger, leads_to }
+import ./rules
 import ./replay { Standing, replay }
 import ./statement { Change, Statement, add_up }
 
@@ -20,6 +24,9 @@ AlteredInquiry is Shown {
 // repeat, since a second settlement on one day is only recorded if it changes something.
 pub fn settle(edit ledger: Ledger, books: Books, day: Date) -> Statement {
   claim if fails { identical(ledger, old ledger) }
+  claim if succeeds {
+    rules.all_hold(books, (old ledger).entries, ledger.entries, day)
+  }
 
   statement = preview(ledger, books, day)
   if statement.changes.is_empty() and ledger.statements.last()?.day == day { return statement }
@@ -29,17 +36,54 @@ pub fn settle(edit ledger: Ledger, books: Books, day: Date) -> Statement {
 
 // Returns the statement that `settle` would record.
 pub fn preview(ledger: Ledger, books: Books, day: Date) -> Statement {
+  claim if succeeds {
+    every after: Entries {
+      if leads_to(ledger.entries, result.changes, after) {
+        rules.all_hold(books, ledger.entries, after, day)
+      }
+    }
+  }
+
   ledger.check_day(day)
   leads = books.leads_on(day, id => ledger.payment_for(id))
   check_settled_leads(ledger, leads)
-  standings = replay(leads, 24h * books.terms.exclusion_days, books.caps_for(leads), day)
+  (period, caps) = (24h * books.terms.exclusion_days, books.caps_for(leads))
+  standings = replay(leads, period, caps, day)
   changes = find_changes(ledger, leads, standings)
+  prove every after: Entries {
+    if leads_to(ledger.entries, changes, after) {
+      rules.all_hold(books, ledger.entries, after, day)
+    }
+  } by {
+    prove has_entries_for(after, leads, standings)
+    replay_keeps_rules(Run {
+      books,
+      day,
+      before: ledger.entries,
+      leads,
+      period,
+      caps,
+      standings,
+      after,
+    })
+  }
+
   Statement { day, adjustments: add_up(books.terms.partners.keys().sorted(), changes), changes }
 }
 
 fn check_settled_leads(ledger: Ledger, leads: [Lead]) {
+  proved require leads.all_distinct(lead => lead.id)
+
+  claim succeeds == has_leads_for(ledger.entries, leads)
+
   var positions = Map<LeadId, Size>()
-  for at, lead in leads { positions[lead.id] = at }
+  for at, lead in leads {
+    invariant every i in 0..at { positions.get(leads[i].id) == i }
+    invariant every id, i in positions { i < at and leads[i].id == id }
+
+    positions[lead.id] = at
+  }
+
   for id, entry in ledger.entries {
     lead = leads[positions.get(id) else fail AlteredInquiry { lead: id }]
     if lead.counts_toward.partner != entry.partner or lead.received != entry.received {
@@ -49,8 +93,26 @@ fn check_settled_leads(ledger: Ledger, leads: [Lead]) {
 }
 
 fn find_changes(ledger: Ledger, leads: [Lead], standings: [Standing]) -> Map<LeadId, Change> {
+  proved require leads.all_distinct(lead => lead.id) and standings.size == leads.size
+
+  claim every id, _ in result {
+    any lead in leads { lead.id == id }
+  }
+
+  claim every i, lead in leads {
+    is_change_for(result.get(lead.id), ledger.entries, lead, standings[i])
+  }
+
   var changes = Map<LeadId, Change>()
   for at, lead in leads {
+    invariant every id, _ in changes {
+      any i in 0..at { leads[i].id == id }
+    }
+
+    invariant every i in 0..at {
+      is_change_for(changes.get(leads[i].id), ledger.entries, leads[i], standings[i])
+    }
+
     was: Standing? = ledger.entries.get(lead.id)?.standing
     if was == standings[at] { continue }
     changes[lead.id] = Change {

@@ -1,0 +1,98 @@
+// Carries what the replay claims of its lists over to the books and the ledger.
+part of resettle
+
+spec fn is_entry_for(entry: Entry, lead: Lead) -> Bool {
+  entry.partner == lead.counts_toward.partner and entry.received == lead.received
+}
+
+spec fn has_leads_for(entries: Entries, leads: [Lead]) -> Bool {
+  every id, entry in entries {
+    any lead in leads { lead.id == id and is_entry_for(entry, lead) }
+  }
+}
+
+// The entries are just these leads, with these standings.
+spec fn has_entries_for(entries: Entries, leads: [Lead], standings: [Standing]) -> Bool {
+  standings.size == leads.size and has_leads_for(entries, leads) and every i, lead in leads {
+    entries.get(lead.id) is some(entry)
+      and is_entry_for(entry, lead)
+      and entry.standing == standings[i]
+  }
+}
+
+// A lead has a change just if its standing is new.
+spec fn is_change_for(found: Change?, before: Entries, lead: Lead, now: Standing) -> Bool {
+  was = before.get(lead.id)?.standing
+  change = found else return was == now
+  was != now
+    and change.was == was
+    and change.now == now
+    and change.partner == lead.counts_toward.partner
+    and change.received == lead.received
+}
+
+// What one settlement starts from, what it hands to the replay, and what it ends with.
+spec data Run {
+  books: Books,
+  day: Date,
+  before: Entries,
+  leads: [Lead],
+  period: Duration,
+  caps: Caps,
+  standings: [Standing],
+  after: Entries,
+}
+
+// The replay's input is what the books and the ledger say, and `after` holds the standings.
+spec fn Run.is_faithful(self) -> Bool {
+  is_in_order(@leads)
+    and @books.agrees_with(@leads, @day)
+    and has_leads_for(@before, @leads)
+    and every lead in @leads { lead.paid == @before.get(lead.id)?.standing.payment }
+    and @period == 24h * @books.terms.exclusion_days
+    and has_entries_for(@after, @leads, @standings)
+}
+
+proof fn replay_keeps_rules(run: Run) {
+  require run.is_faithful()
+  require replay(run.leads, run.period, run.caps, run.day) returns found and found == run.standings
+
+  claim rules.all_hold(run.books, run.before, run.after, run.day)
+
+  terms_agree(run)
+  pays_once(run)
+  keeps_finals(run)
+}
+
+// The rules and the replay mean the same by a final payment, and by one period.
+proof fn terms_agree(run: Run) {
+  require run.is_faithful()
+
+  claim rules.matches_books(run.books, run.after, run.day)
+  claim every lead in run.leads {
+    rules.is_final(run.before, lead.id, run.day) == lead.is_final(run.day)
+  }
+
+  claim every i, a in run.leads {
+    every j, b in run.leads {
+      rules.are_in_one_period(run.books, run.after, a.id, b.id, run.day)
+        == (i != j and share_period(a, b, run.period))
+    }
+  }
+}
+
+proof fn pays_once(run: Run) {
+  require run.is_faithful()
+  require replay(run.leads, run.period, run.caps, run.day) returns found and found == run.standings
+
+  claim rules.pays_once_per_period(run.books, run.before, run.after, run.day)
+
+  terms_agree(run)
+}
+
+proof fn keeps_finals(run: Run) {
+  require run.is_faithful()
+  require replay(run.leads, run.period, run.caps, run.day) returns found and found == run.standings
+
+  claim rules.keeps_final_payments(run.before, run.after, run.day)
+}

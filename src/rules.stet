@@ -1,0 +1,69 @@
+// The rules of NOTES.md, in terms of the books and of the ledger's entries before and after a
+// settlement. `settle` and `preview` claim them, and nothing here knows how those work.
+import time { Date }
+import ./books { Books }
+import ./facts
+import ./lead { LeadId }
+import ./ledger { Entries, Entry }
+
+pub spec fn all_hold(books: Books, before: Entries, after: Entries, day: Date) -> Bool {
+  matches_books(books, after, day)
+    and pays_once_per_period(books, before, after, day)
+    and keeps_final_payments(before, after, day)
+}
+
+// The ledger has just the inquiries that have come, so the other rules can go by its entries.
+pub spec fn matches_books(books: Books, entries: Entries, day: Date) -> Bool {
+  every id, entry in entries {
+    facts.has_inquiry(books, id, entry.partner, entry.received, day)
+  }
+    and every inquiry in books.inquiries {
+      if facts.has_come(inquiry, day) { entries.has(inquiry.lead) }
+    }
+}
+
+// Rule 1. A prospect is paid for twice in a period only if both payments were already past dispute.
+pub spec fn pays_once_per_period(books: Books, before: Entries, after: Entries, day: Date) -> Bool {
+  every a, one in after {
+    every b, other in after {
+      if is_paid(one) and is_paid(other) and are_in_one_period(books, after, a, b, day) {
+        is_final(before, a, day) and is_final(before, b, day)
+      }
+    }
+  }
+}
+
+// Rule 2. A payment past its deadline stays as it is, with the same partner.
+pub spec fn keeps_final_payments(before: Entries, after: Entries, day: Date) -> Bool {
+  every id, entry in before {
+    if entry.standing.payment is some(payment) and payment.deadline < day {
+      after.get(id) is some(kept)
+        and kept.partner == entry.partner
+        and kept.standing.payment == payment
+    }
+  }
+}
+
+pub spec fn is_paid(entry: Entry) -> Bool { entry.standing.payment is not none }
+
+pub spec fn is_final(entries: Entries, id: LeadId, day: Date) -> Bool {
+  entries.get(id)?.standing.payment is some(payment) and payment.deadline < day
+}
+
+const micros_in_a_day = 24 * 60 * 60 * 1_000_000
+
+// Whether these are two leads from one prospect, less than an exclusion period apart.
+pub spec fn are_in_one_period(
+  books: Books,
+  entries: Entries,
+  a: LeadId,
+  b: LeadId,
+  day: Date,
+) -> Bool {
+  a != b
+    and facts.is_same_prospect(books, a, b, day)
+    and entries.get(a) is some(one)
+    and entries.get(b) is some(other)
+    and (one.received.micros() - other.received.micros()).abs()
+      < books.terms.exclusion_days * micros_in_a_day
+}
