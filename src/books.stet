@@ -126,11 +126,7 @@ pub spec fn Books.describes(self, lead: Lead, day: Date) -> Bool {
 
 // Returns the cap of each month that these leads count toward.
 pub fn Books.caps_for(self, leads: [Lead]) -> Caps {
-  claim every month, cap in result { facts.cap_for(self, month.partner, month.month) == cap }
-  claim every lead in leads {
-    result.get(lead.counts_toward)
-      == facts.cap_for(self, lead.counts_toward.partner, lead.counts_toward.month)
-  }
+  claim @agrees_with_caps(result, leads)
 
   var caps = Caps()
   months = Set.of(leads.map(lead => lead.counts_toward))
@@ -147,6 +143,15 @@ pub fn Books.caps_for(self, leads: [Lead]) -> Caps {
   }
 
   caps
+}
+
+// Every cap is the one in the terms, and none that applies to these leads is missing.
+pub spec fn Books.agrees_with_caps(self, caps: Caps, leads: [Lead]) -> Bool {
+  every month, cap in caps { facts.cap_for(self, month.partner, month.month) == cap }
+    and every lead in leads {
+      month = lead.counts_toward
+      caps.get(month) == facts.cap_for(self, month.partner, month.month)
+    }
 }
 
 spec fn Books.is_index(self, positions: Map<LeadId, Size>) -> Bool {

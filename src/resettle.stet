@@ -1,13 +1,15 @@
 // The library's main calls, which bring a ledger up to date with the books.
 part proofs/resettle
 
-import time { Date }
+import time { Date, YearMonth }
 import ./books { Books }
 import ./caps { Caps }
+import ./facts
+import ./terms { PartnerId }
 import ./lead { Lead, LeadId, PartnerMonth, is_in_order, share_period }
 import ./ledger { Entries, Entry, Ledger, leads_to }
 import ./rules
-import ./replay { Standing, replay }
+import ./replay { Standing, payment_count, replay }
 import ./statement { Change, Statement, add_up }
 
 // Without a settled lead's inquiry, its payment couldn't be held to its cap or its exclusion

@@ -1,15 +1,17 @@
 // The rules of NOTES.md, in terms of the books and of the ledger's entries before and after a
 // settlement. `settle` and `preview` claim them, and nothing here knows how those work.
-import time { Date }
+import time { Date, YearMonth }
 import ./books { Books }
 import ./facts
 import ./lead { LeadId }
 import ./ledger { Entries, Entry }
+import ./terms { PartnerId }
 
 pub spec fn all_hold(books: Books, before: Entries, after: Entries, day: Date) -> Bool {
   matches_books(books, after, day)
     and pays_once_per_period(books, before, after, day)
     and keeps_final_payments(before, after, day)
+    and keeps_caps(books, after)
 }
 
 // The ledger has just the inquiries that have come, so the other rules can go by its entries.
@@ -42,6 +44,25 @@ pub spec fn keeps_final_payments(before: Entries, after: Entries, day: Date) -> 
         and kept.standing.payment == payment
     }
   }
+}
+
+// Rule 3. No partner is paid for more leads in a month than its cap.
+pub spec fn keeps_caps(books: Books, entries: Entries) -> Bool {
+  every partner: PartnerId {
+    every month: YearMonth {
+      if facts.cap_for(books, partner, month) is some(cap) {
+        paid_count(entries, partner, month) <= cap
+      }
+    }
+  }
+}
+
+pub spec fn paid_count(entries: Entries, partner: PartnerId, month: YearMonth) -> Int {
+  entries.values().count(entry => is_paid(entry) and counts_toward(entry, partner, month))
+}
+
+pub spec fn counts_toward(entry: Entry, partner: PartnerId, month: YearMonth) -> Bool {
+  entry.partner == partner and facts.month_of(entry.received) == month
 }
 
 pub spec fn is_paid(entry: Entry) -> Bool { entry.standing.payment is not none }

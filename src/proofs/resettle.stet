@@ -50,6 +50,7 @@ spec fn Run.is_faithful(self) -> Bool {
     and has_leads_for(@before, @leads)
     and every lead in @leads { lead.paid == @before.get(lead.id)?.standing.payment }
     and @period == 24h * @books.terms.exclusion_days
+    and @books.agrees_with_caps(@caps, @leads)
     and has_entries_for(@after, @leads, @standings)
 }
 
@@ -62,6 +63,7 @@ proof fn replay_keeps_rules(run: Run) {
   terms_agree(run)
   pays_once(run)
   keeps_finals(run)
+  keeps_caps(run)
 }
 
 // The rules and the replay mean the same by a final payment, and by one period.
@@ -95,4 +97,49 @@ proof fn keeps_finals(run: Run) {
   require replay(run.leads, run.period, run.caps, run.day) returns found and found == run.standings
 
   claim rules.keeps_final_payments(run.before, run.after, run.day)
+}
+
+proof fn keeps_caps(run: Run) {
+  require run.is_faithful()
+  require replay(run.leads, run.period, run.caps, run.day) returns found and found == run.standings
+
+  claim rules.keeps_caps(run.books, run.after)
+
+  prove every partner: PartnerId {
+    every month: YearMonth {
+      if facts.cap_for(run.books, partner, month) is some(cap) {
+        rules.paid_count(run.after, partner, month) <= cap
+      }
+    }
+  } by {
+    paid_counts_agree(run, PartnerMonth { partner, month })
+    prove run.leads.any(lead => lead.counts_toward == PartnerMonth { partner, month })
+      or payment_count(run.leads, run.standings, PartnerMonth { partner, month }) == 0
+  }
+}
+
+proof fn paid_counts_agree(run: Run, month: PartnerMonth) {
+  require run.is_faithful()
+
+  claim rules.paid_count(run.after, month.partner, month.month)
+    == payment_count(run.leads, run.standings, month)
+
+  count_by_leads(
+    run.after,
+    run.leads,
+    entry => rules.is_paid(entry) and rules.counts_toward(entry, month.partner, month.month),
+  )
+}
+
+// Counting the entries is the same as counting their leads, since each has just one.
+proof fn count_by_leads(entries: Entries, leads: [Lead], is_counted: fn(Entry) -> Bool) {
+  require leads.all_distinct(lead => lead.id) and has_leads_for(entries, leads)
+
+  claim entries.values().count(is_counted)
+    == leads.count(lead => entries.get(lead.id) is some(entry) and is_counted(entry))
+
+  counted_entries = entries.entry_list().filter(item => is_counted(item.value))
+  counted_leads = leads.filter(lead => entries.get(lead.id) is some(entry) and is_counted(entry))
+  pigeonhole(counted_entries, item => item.key, counted_leads.map(lead => lead.id))
+  pigeonhole(counted_leads, lead => lead.id, counted_entries.map(item => item.key))
 }
