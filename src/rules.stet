@@ -12,6 +12,10 @@ pub spec fn all_hold(books: Books, before: Entries, after: Entries, day: Date) -
     and pays_once_per_period(books, before, after, day)
     and keeps_final_payments(before, after, day)
     and keeps_caps(books, after)
+    and has_true_verdicts(books, before, after, day)
+    and pays_by_verdict(books, before, after, day)
+    and counts_only_first_leads(books, before, after, day)
+    and fills_caps_in_order(before, after, day)
 }
 
 // The ledger has just the inquiries that have come, so the other rules can go by its entries.
@@ -57,6 +61,80 @@ pub spec fn keeps_caps(books: Books, entries: Entries) -> Bool {
   }
 }
 
+// Rule 4. A lead is refused only for a reason that's true, and a rejected one is never payable.
+pub spec fn has_true_verdicts(books: Books, before: Entries, after: Entries, day: Date) -> Bool {
+  every id, _ in after { has_true_verdict(books, before, after, id, day) }
+}
+
+pub spec fn has_true_verdict(
+  books: Books,
+  before: Entries,
+  after: Entries,
+  id: LeadId,
+  day: Date,
+) -> Bool {
+  entry = after.get(id) else return false
+  if facts.is_rejected(books, id, day) { return entry.standing.verdict is :rejected }
+  month = facts.month_of(entry.received)
+  match entry.standing.verdict {
+    :payable => true
+    :rejected => false
+    :duplicate(of) => are_in_one_period(books, after, id, of, day)
+      and after.get(of) is some(other)
+      and (is_final(before, of, day) or (is_first(other) and other.received <= entry.received))
+    :over_cap => facts.cap_for(books, entry.partner, month) is some(cap)
+      and paid_count(after, entry.partner, month) == cap
+  }
+}
+
+// Rules 4 and 5. Unless its payment is past dispute, a lead is paid just if it's payable, and then
+// at its price. A payment whose amount hasn't changed keeps its deadline.
+pub spec fn pays_by_verdict(books: Books, before: Entries, after: Entries, day: Date) -> Bool {
+  every id, entry in after {
+    was = before.get(id)?.standing.payment
+    if is_final(before, id, day) {
+      entry.standing.payment == was
+    } else if entry.standing.verdict is :payable {
+      facts.new_payment(books, entry.partner, entry.received, day) is some(offer)
+        and entry.standing.payment == if was?.amount == offer.amount { was } else { offer }
+    } else {
+      not is_paid(entry)
+    }
+  }
+}
+
+// Open questions 1 and 2. A first lead has its period to itself even if it's over its cap, and a
+// payment past dispute does even if its lead is rejected.
+pub spec fn counts_only_first_leads(
+  books: Books,
+  before: Entries,
+  after: Entries,
+  day: Date,
+) -> Bool {
+  every a, one in after {
+    every b, other in after {
+      if is_first(one)
+          and not is_final(before, a, day)
+          and are_in_one_period(books, after, a, b, day) {
+        not is_first(other) and not is_final(before, b, day)
+      }
+    }
+  }
+}
+
+// A month's places go to its earliest leads, apart from those that payments past dispute hold.
+pub spec fn fills_caps_in_order(before: Entries, after: Entries, day: Date) -> Bool {
+  every _, refused in after {
+    every id, entry in after {
+      if refused.standing.verdict is :over_cap
+          and is_paid(entry)
+          and counts_toward(entry, refused.partner, facts.month_of(refused.received)) {
+        entry.received <= refused.received or is_final(before, id, day)
+      }
+    }
+  }
+}
+
 pub spec fn paid_count(entries: Entries, partner: PartnerId, month: YearMonth) -> Int {
   entries.values().count(entry => is_paid(entry) and counts_toward(entry, partner, month))
 }
@@ -66,6 +144,8 @@ pub spec fn counts_toward(entry: Entry, partner: PartnerId, month: YearMonth) ->
 }
 
 pub spec fn is_paid(entry: Entry) -> Bool { entry.standing.payment is not none }
+
+pub spec fn is_first(entry: Entry) -> Bool { entry.standing.verdict is :payable | :over_cap }
 
 pub spec fn is_final(entries: Entries, id: LeadId, day: Date) -> Bool {
   entries.get(id)?.standing.payment is some(payment) and payment.deadline < day

@@ -64,6 +64,9 @@ proof fn replay_keeps_rules(run: Run) {
   pays_once(run)
   keeps_finals(run)
   keeps_caps(run)
+  gives_true_verdicts(run)
+  pays_by_verdict(run)
+  takes_leads_in_order(run)
 }
 
 // The rules and the replay mean the same by a final payment, and by one period.
@@ -116,6 +119,40 @@ proof fn keeps_caps(run: Run) {
     prove run.leads.any(lead => lead.counts_toward == PartnerMonth { partner, month })
       or payment_count(run.leads, run.standings, PartnerMonth { partner, month }) == 0
   }
+}
+
+proof fn gives_true_verdicts(run: Run) {
+  require run.is_faithful()
+  require replay(run.leads, run.period, run.caps, run.day) returns found and found == run.standings
+
+  claim rules.has_true_verdicts(run.books, run.before, run.after, run.day)
+
+  terms_agree(run)
+  prove every i, lead in run.leads {
+    rules.has_true_verdict(run.books, run.before, run.after, lead.id, run.day)
+  } by {
+    paid_counts_agree(run, lead.counts_toward)
+    cases run.standings[i].verdict
+  }
+}
+
+proof fn pays_by_verdict(run: Run) {
+  require run.is_faithful()
+  require replay(run.leads, run.period, run.caps, run.day) returns found and found == run.standings
+
+  claim rules.pays_by_verdict(run.books, run.before, run.after, run.day)
+
+  terms_agree(run)
+}
+
+proof fn takes_leads_in_order(run: Run) {
+  require run.is_faithful()
+  require replay(run.leads, run.period, run.caps, run.day) returns found and found == run.standings
+
+  claim rules.counts_only_first_leads(run.books, run.before, run.after, run.day)
+  claim rules.fills_caps_in_order(run.before, run.after, run.day)
+
+  terms_agree(run)
 }
 
 proof fn paid_counts_agree(run: Run, month: PartnerMonth) {
