@@ -3,7 +3,7 @@ import time { Date }
 import ./books { Arrival }
 import ./lead { LeadId, Payment }
 import ./replay { Standing }
-import ./statement { Change, Statement, add_up, amount_paid, cents_gained }
+import ./statement { Change, Statement, add_up, cents_gained }
 import ./terms { PartnerId }
 
 pub data Entry { partner: PartnerId, received: Arrival, standing: Standing }
@@ -18,9 +18,15 @@ pub type Ledger {
     cents_paid(@entries, partner) == @statements.sum(issued => cents_adjusted(issued, partner))
   }
 
+  // Time never goes back, so a payment that's past dispute stays so.
+  claim every i in 1..@statements.size { @statements[i - 1].day <= @statements[i].day }
+
 pub spec fn cents_paid(entries: Entries, partner: PartnerId) -> Int {
-  entries.values()
-    .sum(entry => if entry.partner == partner { amount_paid(entry.standing).units } else { 0 })
+  entries.values().sum(entry => if entry.partner == partner {
+    entry.standing.payment?.amount.units else 0
+  } else {
+    0
+  })
 }
 
 pub spec fn cents_adjusted(statement: Statement, partner: PartnerId) -> Int {

@@ -30,6 +30,23 @@ pub fn settle(edit ledger: Ledger, books: Books, day: Date) -> Statement {
     rules.all_hold(books, (old ledger).entries, ledger.entries, day)
   }
 
+  claim if succeeds {
+    rules.lists_changes(result, (old ledger).entries, ledger.entries)
+  }
+
+  claim if succeeds {
+    rules.adjusts_exactly(result, (old ledger).entries, ledger.entries)
+  }
+
+  claim if succeeds { identical(result, preview(old ledger, books, day)) }
+  claim if succeeds {
+    if result.changes.is_empty() and (old ledger).statements.last()?.day == day {
+      identical(ledger, old ledger)
+    } else {
+      identical(ledger.statements, (old ledger).statements + [result])
+    }
+  }
+
   statement = preview(ledger, books, day)
   if statement.changes.is_empty() and ledger.statements.last()?.day == day { return statement }
   ledger.record(statement) catch e { panic("a new statement doesn't fit its ledger: {e}") }
@@ -38,6 +55,12 @@ pub fn settle(edit ledger: Ledger, books: Books, day: Date) -> Statement {
 
 // Returns the statement that `settle` would record.
 pub fn preview(ledger: Ledger, books: Books, day: Date) -> Statement {
+  claim if succeeds { result.day == day }
+  claim if succeeds {
+    every partner, _ in books.terms.partners { result.adjustments.has(partner) }
+  }
+
+  // The rules hold of the ledger that the statement would leave.
   claim if succeeds {
     every after: Entries {
       if leads_to(ledger.entries, result.changes, after) {

@@ -4,7 +4,8 @@ import time { Date, YearMonth }
 import ./books { Books }
 import ./facts
 import ./lead { LeadId }
-import ./ledger { Entries, Entry }
+import ./ledger { Entries, Entry, cents_adjusted, cents_paid, leads_to }
+import ./statement { Statement }
 import ./terms { PartnerId }
 
 pub spec fn all_hold(books: Books, before: Entries, after: Entries, day: Date) -> Bool {
@@ -132,6 +133,20 @@ pub spec fn fills_caps_in_order(before: Entries, after: Entries, day: Date) -> B
         entry.received <= refused.received or is_final(before, id, day)
       }
     }
+  }
+}
+
+// A statement lists just the leads whose standing changed, with what each was and now is.
+pub spec fn lists_changes(statement: Statement, before: Entries, after: Entries) -> Bool {
+  leads_to(before, statement.changes, after) and every id, change in statement.changes {
+    change.was == before.get(id)?.standing and change.was != change.now
+  }
+}
+
+// Rule 6. A partner's adjustment is just the change in its payments that stand.
+pub spec fn adjusts_exactly(statement: Statement, before: Entries, after: Entries) -> Bool {
+  every partner: PartnerId {
+    cents_adjusted(statement, partner) == cents_paid(after, partner) - cents_paid(before, partner)
   }
 }
 
