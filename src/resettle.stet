@@ -3,14 +3,14 @@ part proofs/resettle
 
 import time { Date, YearMonth }
 import ./books { Books }
-import ./caps { Caps }
+import ./caps { Caps, final_count }
 import ./facts
-import ./terms { PartnerId }
 import ./lead { Lead, LeadId, PartnerMonth, is_in_order, share_period }
 import ./ledger { Entries, Entry, Ledger, leads_to }
-import ./rules
 import ./replay { Standing, payment_count, replay }
-import ./statement { Change, Statement, add_up }
+import ./rules
+import ./statement { Change, Statement, TooLarge, add_up }
+import ./terms { PartnerId }
 
 // Without a settled lead's inquiry, its payment couldn't be held to its cap or its exclusion
 // period.
@@ -25,6 +25,7 @@ AlteredInquiry is Shown {
 // Settles everything that's known at the end of `day`, and returns the statement. It's safe to
 // repeat, since a second settlement on one day is only recorded if it changes something.
 pub fn settle(edit ledger: Ledger, books: Books, day: Date) -> Statement {
+  claim if rules.can_settle(books, old ledger, day) { succeeds or fails TooLarge } else { fails }
   claim if fails { identical(ledger, old ledger) }
   claim if succeeds {
     rules.all_hold(books, (old ledger).entries, ledger.entries, day)
@@ -55,6 +56,7 @@ pub fn settle(edit ledger: Ledger, books: Books, day: Date) -> Statement {
 
 // Returns the statement that `settle` would record.
 pub fn preview(ledger: Ledger, books: Books, day: Date) -> Statement {
+  claim if rules.can_settle(books, ledger, day) { succeeds or fails TooLarge } else { fails }
   claim if succeeds { result.day == day }
   claim if succeeds {
     every partner, _ in books.terms.partners { result.adjustments.has(partner) }
@@ -71,8 +73,10 @@ pub fn preview(ledger: Ledger, books: Books, day: Date) -> Statement {
 
   ledger.check_day(day)
   leads = books.leads_on(day, id => ledger.payment_for(id))
+  proof settled_leads_agree(books, ledger.entries, leads, day)
   check_settled_leads(ledger, leads)
   (period, caps) = (24h * books.terms.exclusion_days, books.caps_for(leads))
+  proof refusals_agree(books, ledger.entries, leads, caps, day)
   standings = replay(leads, period, caps, day)
   changes = find_changes(ledger, leads, standings)
   prove every after: Entries {

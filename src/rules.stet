@@ -4,7 +4,7 @@ import time { Date, YearMonth }
 import ./books { Books }
 import ./facts
 import ./lead { LeadId }
-import ./ledger { Entries, Entry, cents_adjusted, cents_paid, leads_to }
+import ./ledger { Entries, Entry, Ledger, cents_adjusted, cents_paid, leads_to }
 import ./statement { Statement }
 import ./terms { PartnerId }
 
@@ -19,14 +19,35 @@ pub spec fn all_hold(books: Books, before: Entries, after: Entries, day: Date) -
     and fills_caps_in_order(before, after, day)
 }
 
-// The ledger has just the inquiries that have come, so the other rules can go by its entries.
-pub spec fn matches_books(books: Books, entries: Entries, day: Date) -> Bool {
+// Code that refused everything would keep those rules too, so this says when it may refuse.
+pub spec fn can_settle(books: Books, ledger: Ledger, day: Date) -> Bool {
+  not (ledger.statements.last() is some(last) and day < last.day)
+    and facts.is_complete(books, day)
+    and is_in_books(books, ledger.entries, day)
+    and final_payments_fit_caps(books, ledger.entries, day)
+}
+
+pub spec fn is_in_books(books: Books, entries: Entries, day: Date) -> Bool {
   every id, entry in entries {
     facts.has_inquiry(books, id, entry.partner, entry.received, day)
   }
-    and every inquiry in books.inquiries {
-      if facts.has_come(inquiry, day) { entries.has(inquiry.lead) }
+}
+
+pub spec fn final_payments_fit_caps(books: Books, entries: Entries, day: Date) -> Bool {
+  every partner: PartnerId {
+    every month: YearMonth {
+      if facts.cap_for(books, partner, month) is some(cap) {
+        final_count(entries, partner, month, day) <= cap
+      }
     }
+  }
+}
+
+// The ledger has just the inquiries that have come, so the other rules can go by its entries.
+pub spec fn matches_books(books: Books, entries: Entries, day: Date) -> Bool {
+  is_in_books(books, entries, day) and every inquiry in books.inquiries {
+    if facts.has_come(inquiry, day) { entries.has(inquiry.lead) }
+  }
 }
 
 // Rule 1. A prospect is paid for twice in a period only if both payments were already past dispute.
@@ -154,6 +175,11 @@ pub spec fn paid_count(entries: Entries, partner: PartnerId, month: YearMonth) -
   entries.values().count(entry => is_paid(entry) and counts_toward(entry, partner, month))
 }
 
+pub spec fn final_count(entries: Entries, partner: PartnerId, month: YearMonth, day: Date) -> Int {
+  entries.values()
+    .count(entry => is_past_dispute(entry, day) and counts_toward(entry, partner, month))
+}
+
 pub spec fn counts_toward(entry: Entry, partner: PartnerId, month: YearMonth) -> Bool {
   entry.partner == partner and facts.month_of(entry.received) == month
 }
@@ -163,7 +189,11 @@ pub spec fn is_paid(entry: Entry) -> Bool { entry.standing.payment is not none }
 pub spec fn is_first(entry: Entry) -> Bool { entry.standing.verdict is :payable | :over_cap }
 
 pub spec fn is_final(entries: Entries, id: LeadId, day: Date) -> Bool {
-  entries.get(id)?.standing.payment is some(payment) and payment.deadline < day
+  entries.get(id) is some(entry) and is_past_dispute(entry, day)
+}
+
+pub spec fn is_past_dispute(entry: Entry, day: Date) -> Bool {
+  entry.standing.payment is some(payment) and payment.deadline < day
 }
 
 const micros_in_a_day = 24 * 60 * 60 * 1_000_000

@@ -168,6 +168,41 @@ proof fn paid_counts_agree(run: Run, month: PartnerMonth) {
   )
 }
 
+proof fn settled_leads_agree(books: Books, before: Entries, leads: [Lead], day: Date) {
+  require facts.has_no_repeated_lead(books) and books.agrees_with(leads, day)
+
+  claim has_leads_for(before, leads) == rules.is_in_books(books, before, day)
+}
+
+// The replay refuses just the caps that the rules say are too low.
+proof fn refusals_agree(books: Books, before: Entries, leads: [Lead], caps: Caps, day: Date) {
+  require books.agrees_with(leads, day) and books.agrees_with_caps(caps, leads)
+  require has_leads_for(before, leads)
+  require every lead in leads { lead.paid == before.get(lead.id)?.standing.payment }
+
+  claim rules.final_payments_fit_caps(books, before, day)
+    == every month, cap in caps { final_count(leads, month, day) <= cap }
+
+  prove every month: PartnerMonth {
+    rules.final_count(before, month.partner, month.month, day) == final_count(leads, month, day)
+  } by {
+    count_by_leads(
+      before,
+      leads,
+      entry => rules.is_past_dispute(entry, day)
+        and rules.counts_toward(entry, month.partner, month.month),
+    )
+  }
+
+  prove every partner: PartnerId {
+    every month: YearMonth {
+      key = PartnerMonth { partner, month }
+      rules.final_count(before, partner, month, day) == final_count(leads, key, day)
+        and (leads.any(lead => lead.counts_toward == key) or final_count(leads, key, day) == 0)
+    }
+  }
+}
+
 // Counting the entries is the same as counting their leads, since each has just one.
 proof fn count_by_leads(entries: Entries, leads: [Lead], is_counted: fn(Entry) -> Bool) {
   require leads.all_distinct(lead => lead.id) and has_leads_for(entries, leads)
@@ -177,6 +212,32 @@ proof fn count_by_leads(entries: Entries, leads: [Lead], is_counted: fn(Entry) -
 
   counted_entries = entries.entry_list().filter(item => is_counted(item.value))
   counted_leads = leads.filter(lead => entries.get(lead.id) is some(entry) and is_counted(entry))
-  pigeonhole(counted_entries, item => item.key, counted_leads.map(lead => lead.id))
-  pigeonhole(counted_leads, lead => lead.id, counted_entries.map(item => item.key))
+  (keys, ids) = (counted_entries.map(item => item.key), counted_leads.map(lead => lead.id))
+  prove keys.all_distinct(key => key)
+  prove ids.all_distinct(id => id)
+  prove every lead in leads {
+    if entries.get(lead.id) is some(entry) and is_counted(entry) { ids.has(lead.id) }
+  }
+
+  prove every id, entry in entries {
+    if is_counted(entry) { ids.has(id) }
+  }
+
+  prove every item in counted_entries {
+    entries.get(item.key) == item.value and is_counted(item.value)
+  }
+
+  prove every item in counted_entries { ids.has(item.key) }
+  prove every key in keys { ids.has(key) }
+  prove every item in entries.entry_list() {
+    if is_counted(item.value) { keys.has(item.key) }
+  }
+
+  prove every id, entry in entries {
+    if is_counted(entry) { keys.has(id) }
+  }
+
+  prove every id in ids { keys.has(id) }
+  pigeonhole(keys, key => key, ids)
+  pigeonhole(ids, id => id, keys)
 }
