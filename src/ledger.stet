@@ -3,7 +3,7 @@ import time { Date }
 import ./books { Arrival }
 import ./lead { LeadId, Payment }
 import ./replay { Standing }
-import ./statement { Change, Statement, add_up, cents_gained }
+import ./statement { Change, Statement, add_up, cents_gained, totals_fit }
 import ./terms { PartnerId }
 
 pub data Entry { partner: PartnerId, received: Arrival, standing: Standing }
@@ -62,9 +62,24 @@ pub fn Ledger.new() -> Ledger { Ledger {} }
 
 pub fn Ledger.payment_for(self, id: LeadId) -> Payment? { @entries.get(id)?.standing.payment }
 
+// Whether a statement follows from those before it.
+pub spec fn Ledger.accepts(self, statement: Statement) -> Bool {
+  not (@statements.last() is some(last) and statement.day < last.day)
+    and every id, change in statement.changes {
+      follows(change, @entries.get(id))
+        and not alters_final_payment(change, statement.day)
+        and statement.adjustments.has(change.partner)
+    }
+    and totals_fit(statement.changes.values())
+    and every partner: PartnerId {
+      cents_adjusted(statement, partner) == cents_gained(statement.changes.values(), partner)
+    }
+}
+
 // Adds a statement, if it follows from those before it. This is the only way to change a ledger. To
 // restore one, record its saved statements in order.
 pub fn Ledger.record(edit self, take statement: Statement) {
+  claim succeeds == (old self).accepts(old statement)
   claim if fails { identical(self, old self) }
   claim if succeeds { identical(@statements, old @statements + [old statement]) }
   claim if succeeds { leads_to(old @entries, (old statement).changes, @entries) }

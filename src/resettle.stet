@@ -50,6 +50,9 @@ pub fn settle(edit ledger: Ledger, books: Books, day: Date) -> Statement {
 
   statement = preview(ledger, books, day)
   if statement.changes.is_empty() and ledger.statements.last()?.day == day { return statement }
+
+  // So the panic below can't happen.
+  prove ledger.accepts(statement)
   ledger.record(statement) catch e { panic("a new statement doesn't fit its ledger: {e}") }
   statement
 }
@@ -57,7 +60,7 @@ pub fn settle(edit ledger: Ledger, books: Books, day: Date) -> Statement {
 // Returns the statement that `settle` would record.
 pub fn preview(ledger: Ledger, books: Books, day: Date) -> Statement {
   claim if rules.can_settle(books, ledger, day) { succeeds or fails TooLarge } else { fails }
-  claim if succeeds { result.day == day }
+  claim if succeeds { result.day == day and ledger.accepts(result) }
   claim if succeeds {
     every partner, _ in books.terms.partners { result.adjustments.has(partner) }
   }

@@ -34,10 +34,21 @@ pub spec fn cents_gained(changes: [Change], partner: PartnerId) -> Int {
   changes.sum(change => if change.partner == partner { change.amount().units } else { 0 })
 }
 
+// Each partner's total fits in Money, all the way through these changes.
+pub spec fn totals_fit(changes: [Change]) -> Bool {
+  every at, change in changes {
+    Int.min_value() <= cents_gained(changes[..at + 1], change.partner) <= Int.max_value()
+  }
+}
+
 // Returns an adjustment for each of `partners`, even if it's zero, and for any other with a change.
 pub fn add_up(partners: [PartnerId], changes: Map<LeadId, Change>) -> Map<PartnerId, Money> {
+  claim succeeds == totals_fit(changes.values())
   claim if succeeds {
-    every partner in partners { result.has(partner) }
+    every partner: PartnerId {
+      result.has(partner)
+        == (partners.has(partner) or changes.values().any(change => change.partner == partner))
+    }
   }
 
   claim if succeeds {
@@ -48,17 +59,23 @@ pub fn add_up(partners: [PartnerId], changes: Map<LeadId, Change>) -> Map<Partne
 
   var totals = Map<PartnerId, Money>()
   for at, partner in partners {
-    invariant every done in partners[..at] { totals.has(done) }
+    invariant every other: PartnerId { totals.has(other) == partners[..at].has(other) }
     invariant every _, total in totals { total == 0 }
 
     totals[partner] = 0
   }
 
   for _, change in changes {
-    invariant every partner in partners { totals.has(partner) }
+    spec done = changes.values()[..changes.size - _rest.size()]
+
+    invariant totals_fit(done)
     invariant every partner: PartnerId {
-      (totals.get(partner)?.units else 0)
-        == cents_gained(changes.values()[..changes.size - _rest.size()], partner)
+      totals.has(partner)
+        == (partners.has(partner) or done.any(earlier => earlier.partner == partner))
+    }
+
+    invariant every partner: PartnerId {
+      (totals.get(partner)?.units else 0) == cents_gained(done, partner)
     }
 
     edit total = totals.get_or_insert(change.partner, 0)
