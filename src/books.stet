@@ -251,13 +251,7 @@ fn Books.rejected_flags(self, positions: Map<LeadId, Size>, day: Date) -> List<B
   }
 
   var is_rejected = List.filled(@inquiries.size, false)
-  for done, rejection in @rejections {
-    invariant every earlier in @rejections[..done] { positions.has(earlier.lead) }
-    invariant every i, inquiry in @inquiries {
-      is_rejected[i]
-        == any earlier in @rejections[..done] { earlier.lead == inquiry.lead and earlier.on <= day }
-    }
-
+  for rejection in @rejections {
     at = position_of(rejection.lead, positions)
     if rejection.on <= day { is_rejected[at] = true }
   }

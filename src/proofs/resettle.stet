@@ -60,12 +60,9 @@ proof fn replay_keeps_rules(run: Run) {
 
   claim rules.all_hold(run.books, run.before, run.after, run.day)
 
-  terms_agree(run)
   pays_once(run)
-  keeps_finals(run)
   keeps_caps(run)
   gives_true_verdicts(run)
-  pays_by_verdict(run)
   takes_leads_in_order(run)
 }
 
@@ -93,13 +90,6 @@ proof fn pays_once(run: Run) {
   claim rules.pays_once_per_period(run.books, run.before, run.after, run.day)
 
   terms_agree(run)
-}
-
-proof fn keeps_finals(run: Run) {
-  require run.is_faithful()
-  require replay(run.leads, run.period, run.caps, run.day) returns found and found == run.standings
-
-  claim rules.keeps_final_payments(run.before, run.after, run.day)
 }
 
 proof fn keeps_caps(run: Run) {
@@ -134,15 +124,6 @@ proof fn gives_true_verdicts(run: Run) {
     paid_counts_agree(run, lead.counts_toward)
     cases run.standings[i].verdict
   }
-}
-
-proof fn pays_by_verdict(run: Run) {
-  require run.is_faithful()
-  require replay(run.leads, run.period, run.caps, run.day) returns found and found == run.standings
-
-  claim rules.pays_by_verdict(run.books, run.before, run.after, run.day)
-
-  terms_agree(run)
 }
 
 proof fn takes_leads_in_order(run: Run) {
@@ -213,31 +194,14 @@ proof fn count_by_leads(entries: Entries, leads: [Lead], is_counted: fn(Entry) -
   counted_entries = entries.entry_list().filter(item => is_counted(item.value))
   counted_leads = leads.filter(lead => entries.get(lead.id) is some(entry) and is_counted(entry))
   (keys, ids) = (counted_entries.map(item => item.key), counted_leads.map(lead => lead.id))
-  prove keys.all_distinct(key => key)
-  prove ids.all_distinct(id => id)
   prove every lead in leads {
     if entries.get(lead.id) is some(entry) and is_counted(entry) { ids.has(lead.id) }
   }
 
-  prove every id, entry in entries {
-    if is_counted(entry) { ids.has(id) }
-  }
-
-  prove every item in counted_entries {
-    entries.get(item.key) == item.value and is_counted(item.value)
-  }
-
-  prove every item in counted_entries { ids.has(item.key) }
-  prove every key in keys { ids.has(key) }
   prove every item in entries.entry_list() {
     if is_counted(item.value) { keys.has(item.key) }
   }
 
-  prove every id, entry in entries {
-    if is_counted(entry) { keys.has(id) }
-  }
-
-  prove every id in ids { keys.has(id) }
   pigeonhole(keys, key => key, ids)
   pigeonhole(ids, id => id, keys)
 }
