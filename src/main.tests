@@ -69,6 +69,12 @@ test "a file that can't be understood is reported, with the place" with scenario
   expect_refused(file, contents, refusal(2, "{file}: {reason}"))
 }
 
+test "a misspelled cap is refused, and not taken for no cap" with scenarios {
+  misspelled = terms.utf8_lossy().replace(`"caps"`, `"cap"`)
+  reason = `"partners.*": line 11: cap isn't allowed here. Did you mean caps?`
+  expect_refused("terms.json", misspelled, refusal(2, "terms.json: {reason}"))
+}
+
 test "an inquiry needs a prospect, and a time that has a date" with scenarios {
   (row, reason) = each(
     ("A1,acme, ,2026-01-05T09:00:00Z", "prospect: can't be blank"),
@@ -117,6 +123,27 @@ test "a refused settlement leaves the ledger as it was" with scenarios {
     expect run_command("settle books --on 2026-02-22")
       == refusal(1, "partner bolt has more payments past dispute in 2026-01 than its cap allows")
     expect read_file("books/ledger.json") == saved
+  })
+}
+
+// A day too many would end some disputes early.
+test "a settlement is dated today unless it's told otherwise, and never tomorrow" with scenarios {
+  with_books(() => {
+    today = time.date(Clock.now())
+    tomorrow = time.date(Clock.now() + 24h)
+    expect run_command("settle books --on {tomorrow}")
+      == refusal(1, "{tomorrow} is in the future, so it can only be previewed")
+    expect read_file("books/ledger.json") is none
+    expect run_command("settle books").stdout.starts_with("Settlement of {today}\n")
+  })
+}
+
+test "a ledger that can't be read is never taken for an empty one" with scenarios {
+  command = each("settle", "preview", "history")
+  with_books(() => {
+    write_file("books/ledger.json/inside", "")
+    result = run_command("{command} books")
+    expect result.exit_code == 2 and result.stdout == "" and result.stderr.contains("ledger.json")
   })
 }
 
