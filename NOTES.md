@@ -30,11 +30,15 @@ SPEC.md is silent on these. Each has the answer that the program gives today.
 
 ## Other rules
 - The exclusion period is the same for all partners. It runs for whole days of 24 hours from the
-  first inquiry's time, and a duplicate doesn't lengthen it.
+  first inquiry's time, and a duplicate doesn't lengthen it. A change to `exclusion_days` applies to
+  the whole history.
+- A duplicate names the latest lead before it that shuts it out, or if there's none, the next
+  payment past dispute.
 - Inquiries that came in the same microsecond are taken in the order of their lead ids, as text.
 - Prospects, leads and partners are compared exactly as they're written, so two spellings of an
   address are two prospects until they're merged.
-- A merge joins all the leads of both prospects, and holds even if a lead that it names is rejected.
+- A merge joins all the leads of both prospects, and holds even if a lead that it names is rejected
+  or is dated after the settlement.
 - A lead earns the price of the day it came, and counts toward the cap of the month it came, whenever
   it's paid. A cap counts leads, not money. Months before a partner's first cap have none.
 - A payment can still be taken back on the day of its deadline. A change to `dispute_days` doesn't
@@ -43,9 +47,9 @@ SPEC.md is silent on these. Each has the answer that the program gives today.
 - Inquiries, rejections and merges dated after a settlement wait for a later one. One that's reported
   late takes effect at the next. Deleting a rejection or a merge withdraws it.
 - An inquiry that's been settled has to stay in the books, with the same partner and time. To correct
-  one, reject it and add another.
-- The whole settlement is refused for a repeated lead id, a review of an unknown lead, or an inquiry
-  with no contract or no price.
+  one, reject it and add another. Its prospect can be corrected in place.
+- The whole settlement is refused for a repeated lead id, a review of an unknown lead, an inquiry
+  with no contract or no price, or a deadline after the year 9999.
 - A settlement can't be dated before the last one, and the command won't save one dated after today.
   Any day in between is allowed, and deadlines are judged as of that day.
 - A second settlement on one day is only recorded if it changes something.

@@ -64,28 +64,53 @@ Start with `Ledger.new()`, and keep it with `saving.encode_ledger` and `saving.d
 
 ## What's proved
 
-Of the replay (src/replay.stet), for any leads, caps and period that it's given:
-- A prospect is paid for twice within an exclusion period only if both payments are past dispute.
+Of `settle`, for any books, ledger and day, and of the ledger that a `preview` would leave.
+src/rules.stet states the rules, and src/facts.stet says what the books mean.
+- A prospect is paid for twice within an exclusion period only if both payments were already past
+  dispute. A prospect is all the leads that equal keys and merges join, and a period is
+  `exclusion_days` times 24 hours.
 - A payment past its deadline stays as it is.
-- No month's payments exceed its cap. The replay is refused just when those past dispute already do.
-- Apart from payments past dispute, a rejected lead isn't paid, a payable one is paid its price, and a
-  month's places go to its earliest leads.
-- An unpaid lead was rejected, or found its month full, or shares a period with a lead that came
-  first or is past dispute.
+- No partner is paid for more leads in a month than the cap that's in force for that month.
+- The ledger has just the inquiries that have come, each with its partner and time.
+- An unpaid lead was rejected, or found its month full, or is a duplicate. The lead that a duplicate
+  names is from the same prospect and period, and either came first and isn't rejected, or is past
+  dispute.
+- Apart from payments past dispute:
+  - A rejected lead isn't paid, and a payable one is paid the price of the day it came.
+  - A payment keeps its deadline unless its amount changes. A new one gets its partner's full time
+    to dispute.
+  - A month's places go to its earliest leads.
+  - Nothing else is paid in the period of a first lead that's over its cap.
+- A statement lists just the leads whose standing changed, and a partner's adjustment is just the
+  change in its payments. `settle` records the statement that `preview` returns, unless that changes
+  nothing and its day is already settled.
+- A settlement is refused just for the reasons in NOTES.md, or for an adjustment that's too large to
+  count. A refused settlement leaves the ledger as it was.
 
-Of the ledger (src/ledger.stet):
-- Each partner's adjustments add up to its payments that stand, and no statement changes a payment
-  that's past dispute on the statement's date. Both hold because they're checked whenever a statement
-  is recorded or read back.
-- A refused settlement leaves the ledger as it was.
+Of any ledger (src/ledger.stet):
+- Each partner's adjustments add up to its payments that stand, its statements' days never go back,
+  and no statement changes a payment that's past dispute on the statement's date. These are checked
+  whenever a statement is recorded or read back. It's proved that a statement from `preview` passes.
+
+## Where the proofs stop
+
+- They start from a `Books` and a `Ledger`, and end at a `Statement` and a `Ledger`. They don't cover
+  files, the clock or the report.
+- They're about one settlement, under the books that it's given. A ledger that's read back isn't
+  held to the caps or the exclusion period until it's next settled.
+- They cover the calls that return, so they don't rule out a panic or running out of memory. They
+  rely on Stet's libraries for the calendar, sorting and `UnionFind`.
 
 ## What's only tested
 
-- Preparing the replay's input: which leads are one prospect or rejected, and their prices, months,
-  caps, deadlines and earlier payments. So is turning its answers into a statement.
-- That a first lead which is over its cap still makes later ones duplicates.
 - That settling again, waiting or reordering the books moves no money.
-- Saving, the report and the command, including two runs at once, kills, power cuts and a failing disk.
+- Which comes first of two leads from the same microsecond, which lead a duplicate names if several
+  would do, and the order of a statement's lines.
+- Which reason a refusal gives, and that `settle` only finds an adjustment too large when it is.
+- Reading the books, saving, the report and the command. That includes its refusal to settle a day in
+  the future, two runs at once, kills, power cuts and a failing disk.
 
-src/model.tests runs generated histories against a slow model, and holds the ledger itself to the
-spec's three rules.
+src/model.tests runs generated histories against a slow model, which has to agree on every standing
+and statement, and holds the ledger itself to the spec's three rules. In those histories
+(src/histories.tests), inquiries come a microsecond from the ends of days, months and periods, all of
+the terms change, anything may be late or dated ahead, and reviews are withdrawn.
