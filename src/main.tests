@@ -1,8 +1,9 @@
 // These tests run the real main on a simulated machine, with the files of example/ in books/.
 import server/scenarios {
-  CommandResult, check_all_or_nothing, check_concurrent, read_file, run_command, start_command,
-  write_file,
+  CommandResult, check_all_or_nothing, check_concurrent, move_clock, read_file, run_command,
+  set_disk_fault, start_command, write_file,
 }
+import ./samples { date }
 
 const terms: [u8] = embed "../example/terms.json"
 const inquiries: [u8] = embed "../example/inquiries.csv"
@@ -135,6 +136,31 @@ test "a settlement is dated today unless it's told otherwise, and never tomorrow
       == refusal(1, "{tomorrow} is in the future, so it can only be previewed")
     expect read_file("books/ledger.json") is none
     expect run_command("settle books").stdout.starts_with("Settlement of {today}\n")
+  })
+}
+
+fn set_clock(now: Moment) { move_clock(now - Clock.now()) }
+
+test "an earlier date can't take back a payment whose deadline has passed" with scenarios {
+  with_books(() => {
+    settle_january()
+    saved = read_file("books/ledger.json")
+    set_clock(date("2026-03-19").start_of_day())
+    expect run_command("settle books --on 2026-02-15") == refusal(
+      1,
+      "the payment for lead A1 is now past dispute, so an earlier date can't change it",
+    )
+    expect read_file("books/ledger.json") == saved
+  })
+}
+
+test "a run that's held up past midnight goes by the new day" with scenarios {
+  with_books(() => {
+    settle_january()
+    set_clock(date("2026-03-19").start_of_day() - 1s)
+    set_disk_fault(:slow(2s))
+    expect run_command("settle books").stdout
+      .ends_with("acme           0.00\nbolt           0.00\n")
   })
 }
 
