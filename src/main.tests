@@ -1,9 +1,16 @@
 // These tests run the real main on a simulated machine, with the files of example/ in books/.
+import csv { Csv }
+import json
+import random { Rng }
 import server/scenarios {
   CommandResult, check_all_or_nothing, check_concurrent, move_clock, read_file, run_command,
   set_disk_fault, start_command, write_file,
 }
+import ./books { Books }
+import ./caps { CapTooLow }
+import ./histories { History, days_after }
 import ./samples { date }
+import ./saving { decode_ledger }
 
 const terms: [u8] = embed "../example/terms.json"
 const inquiries: [u8] = embed "../example/inquiries.csv"
@@ -161,6 +168,60 @@ test "a run that's held up past midnight goes by the new day" with scenarios {
     set_disk_fault(:slow(2s))
     expect run_command("settle books").stdout
       .ends_with("acme           0.00\nbolt           0.00\n")
+  })
+}
+
+fn csv_text<T: Csv>(rows: [T]) -> Text {
+  var sheet = csv.Writer.for_programs(',')
+  sheet.write_header<T>()
+  for row in rows { sheet.write_record(row) }
+  sheet.take_text()
+}
+
+fn write_books(books: Books) {
+  write_file("books/terms.json", json.encode(books.terms))
+  write_file("books/inquiries.csv", csv_text(books.inquiries))
+  write_file("books/rejections.csv", csv_text(books.rejections))
+  write_file("books/merges.csv", csv_text(books.merges))
+}
+
+fn saved_ledger() -> Ledger {
+  decode_ledger(read_file("books/ledger.json") else return Ledger.new())
+}
+
+fn keeps_final_payments(before: Ledger, after: Ledger, today: Date) -> Bool {
+  before.entries.all(
+    (id, entry) => not (entry.standing.payment is some(payment)
+      and payment.deadline < today
+      and after.payment_for(id) != payment)
+  )
+}
+
+// Runs the command with any date from the last settlement's up to today.
+fn expect_settles_in_time(edit history: History, edit rng: Rng) {
+  (before, today) = (saved_ledger(), history.today)
+  days_open = time.days_between(before.statements.last()?.day else today, today)
+  day = days_after(today, -rng.between(0, days_open))
+  var wanted = copy before
+  _ = resettle.settle(edit wanted, history.books, day) catch CapTooLow(_) {
+    return history.raise_caps()
+  }
+
+  write_books(history.books)
+  set_clock(today.start_of_day() + 1h * rng.below(24))
+  exit_code = run_command("settle books --on {day}").exit_code
+  expect keeps_final_payments(before, saved_ledger(), today)
+  expect (exit_code, saved_ledger())
+    == if keeps_final_payments(before, wanted, today) { (0, wanted) } else { (1, before) }
+}
+
+test "any date is settled, unless it changes what's now past dispute" (seed: Int) with scenarios {
+  with_books(() => {
+    var rng = random.new(seed), history = History.new(edit rng)
+    for _ in 0..12 {
+      for _ in 0..rng.below(16) { history.advance(edit rng) }
+      expect_settles_in_time(edit history, edit rng)
+    }
   })
 }
 
