@@ -50,6 +50,6 @@ SPEC.md is silent on these. Each has the answer that the program gives today.
   one, reject it and add another. Its prospect can be corrected in place.
 - The whole settlement is refused for a repeated lead id, a review of an unknown lead, an inquiry
   with no contract or no price, or a deadline after the year 9999.
-- A settlement can't be dated before the last one, and the command won't save one dated after today.
-  Any day in between is allowed, and deadlines are judged as of that day.
+- A settlement can't be dated before the last one, or after today. One that's dated before today is
+  refused if it would change a payment whose deadline has passed since. Dating it today then works.
 - A second settlement on one day is only recorded if it changes something.

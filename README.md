@@ -11,7 +11,7 @@ is silent.
     stet build -o tmp/leads
     cp -R example tmp/books
     tmp/leads settle tmp/books --on 2026-02-01
-    tmp/leads settle tmp/books --on 2026-02-15
+    tmp/leads preview tmp/books --on 2026-02-15
 
 Between the two, A1 is rejected and A3 is merged with A2. So bolt's duplicate B1 becomes payable, and
 pushes B2 over bolt's cap:
@@ -29,7 +29,9 @@ pushes B2 over bolt's cap:
     bolt          -2.50
 
 The company owes a positive adjustment, and is owed a negative one. Without `--on`, the day is today.
-`preview` takes the same arguments and saves nothing, and `history FOLDER` prints every settlement.
+`preview` saves nothing, and shows any day as if it were today. `settle` refuses a day in the future,
+and an earlier one that would change a payment whose deadline has since passed, as this one would.
+`history FOLDER` prints every settlement.
 
 | File in the folder | What it holds |
 |-|-|
@@ -60,6 +62,7 @@ pub fn reject(edit books: Books, edit ledger: Ledger, lead: Str, today: Date) {
 ```
 
 Start with `Ledger.new()`, and keep it with `saving.encode_ledger` and `saving.decode_ledger`.
+To settle as of an earlier day, pass the real date too, as in `settle(edit ledger, books, day, today)`.
 `resettle.preview` changes nothing, and `report.report` writes a statement as above.
 
 ## What's proved
@@ -69,7 +72,8 @@ src/rules.stet states the rules, and src/facts.stet says what the books mean.
 - A prospect is paid for twice within an exclusion period only if both payments were already past
   dispute. A prospect is all the leads that equal keys and merges join, and a period is
   `exclusion_days` times 24 hours.
-- A payment past its deadline stays as it is.
+- A payment past its deadline stays as it is. If `settle` is told today's date, that's so of every
+  payment that's past its deadline today, whichever day is settled.
 - No partner is paid for more leads in a month than the cap that's in force for that month.
 - The ledger has just the inquiries that have come, each with its partner and time.
 - An unpaid lead was rejected, or found its month full, or is a duplicate. The lead that a duplicate
@@ -107,8 +111,8 @@ Of any ledger (src/ledger.stet):
 - Which comes first of two leads from the same microsecond, which lead a duplicate names if several
   would do, and the order of a statement's lines.
 - Which reason a refusal gives, and that `settle` only finds an adjustment too large when it is.
-- Reading the books, saving, the report and the command. That includes its refusal to settle a day in
-  the future, two runs at once, kills, power cuts and a failing disk.
+- Reading the books, saving, the report and the command. That includes its passing the clock's date
+  to `settle`, two runs at once, kills, power cuts and a failing disk.
 
 src/model.tests runs generated histories against a slow model, which has to agree on every standing
 and statement, and holds the ledger itself to the spec's three rules. In those histories

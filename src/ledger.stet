@@ -122,7 +122,7 @@ fn follows(change: Change, entry: Entry?) -> Bool {
   })
 }
 
-fn alters_final_payment(change: Change, day: Date) -> Bool {
+internal fn alters_final_payment(change: Change, day: Date) -> Bool {
   change.was?.payment is some(payment)
     and payment.is_past_dispute(day)
     and change.now.payment != payment

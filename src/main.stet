@@ -6,13 +6,13 @@ import time { Date }
 import ./folder { BadFile, change_ledger, read_books, read_ledger }
 import ./ledger { Ledger }
 import ./report { report }
-import ./resettle
+import ./resettle { FutureDay }
 
 // Resettles payments for sales leads. FOLDER has terms.json, inquiries.csv, rejections.csv and
 // merges.csv, and settlements are saved there in ledger.json.
 type Command =
   | settle(folder: cli.File, When)   // issue an adjustment for each partner
-  | preview(folder: cli.File, When)  // print what settle would, and save nothing
+  | preview(folder: cli.File, When)  // print a day's settlement, and save nothing
   | history(folder: cli.File)        // print every settlement so far
 
 data When {
@@ -22,27 +22,24 @@ data When {
 Command is cli.Cli
 When is cli.Cli { on as "--on DATE" }
 
-// A ledger can't go back, so a mistyped year would end every dispute and block every settlement.
-data FutureDay { day: Date }
+fn today() -> Date { time.date(Clock.now()) }
 
 // Returns what to print.
-fn run(command: Command, today: Date) -> Text {
+fn run(command: Command) -> Text {
   match command {
-    :settle(folder, when) => {
-      day = when.on else today
-      if day > today { fail FutureDay { day } }
-      settle(folder.path(), day)
-    }
-    :preview(folder, when) => preview(folder.path(), when.on else today)
+    :settle(folder, when) => settle(folder.path(), when.on)
+    :preview(folder, when) => preview(folder.path(), when.on else today())
     :history(folder) => read_ledger(folder.path()).statements.map(report).join("\n")
   }
 }
 
-fn settle(folder: Path, day: Date) -> Text {
+fn settle(folder: Path, on: Date?) -> Text {
   var output = ""
   change_ledger(folder, (edit ledger) => {
-    // The books are read during this run's turn, so that old ones can't undo a newer settlement.
-    output = report(resettle.settle(edit ledger, read_books(folder), day))
+    // The books and the clock are read during this run's turn, which may come after a long wait.
+    // Old books could undo a newer settlement, and an old date could reopen a dispute.
+    (books, real_day) = (read_books(folder), today())
+    output = report(resettle.settle(edit ledger, books, on else real_day, real_day))
   })
 
   output
@@ -55,7 +52,7 @@ fn preview(folder: Path, day: Date) -> Text {
 
 fn main() -> u8 {
   command = cli.read<Command>("leads") catch e { return cli.report(e) }
-  output = run(command, time.date(Clock.now())) catch e {
+  output = run(command) catch e {
     return match e {
       io.Error(error) => io.report(2, "leads: {error}")
       BadFile(file) => io.report(2, "leads: {file.name}: {system.unquoted_line(file.reason)}")

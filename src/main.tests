@@ -17,6 +17,9 @@ const inquiries: [u8] = embed "../example/inquiries.csv"
 const rejections: [u8] = embed "../example/rejections.csv"
 const merges: [u8] = embed "../example/merges.csv"
 
+fn set_clock(now: Moment) { move_clock(now - Clock.now()) }
+
+// The scene starts on the last day to dispute B2, if that's paid on February 1.
 fn with_books(scene: fn()) {
   files = [
     ("books/terms.json", terms),
@@ -24,7 +27,10 @@ fn with_books(scene: fn()) {
     ("books/rejections.csv", rejections),
     ("books/merges.csv", merges),
   ]
-  scenarios.run(main, autostart: false, files: files, scene)
+  scenarios.run(main, autostart: false, files: files, () => {
+    set_clock(date("2026-02-21").start_of_day() + 12h)
+    scene()
+  })
 }
 
 fn refusal(exit_code: u8, message: Str) -> CommandResult {
@@ -127,6 +133,7 @@ test "a refused settlement leaves the ledger as it was" with scenarios {
       == refusal(1, "the ledger is already settled up to 2026-02-01")
     expect run_command("settle books --on 2962-02-15")
       == refusal(1, "2962-02-15 is in the future, so it can only be previewed")
+    move_clock(24h)
     write_file("books/terms.json", terms.replace(`"2026-01": 1`, `"2026-01": 0`))
     expect run_command("settle books --on 2026-02-22")
       == refusal(1, "partner bolt has more payments past dispute in 2026-01 than its cap allows")
@@ -146,13 +153,11 @@ test "a settlement is dated today unless it's told otherwise, and never tomorrow
   })
 }
 
-fn set_clock(now: Moment) { move_clock(now - Clock.now()) }
-
 test "an earlier date can't take back a payment whose deadline has passed" with scenarios {
   with_books(() => {
     settle_january()
     saved = read_file("books/ledger.json")
-    set_clock(date("2026-03-19").start_of_day())
+    set_clock(date("2026-03-19").start_of_day() + 1s)
     expect run_command("settle books --on 2026-02-15") == refusal(
       1,
       "the payment for lead A1 is now past dispute, so an earlier date can't change it",
@@ -166,8 +171,11 @@ test "a run that's held up past midnight goes by the new day" with scenarios {
     settle_january()
     set_clock(date("2026-03-19").start_of_day() - 1s)
     set_disk_fault(:slow(2s))
+    first = start_command("settle books --on 2026-02-02")
+    scenarios.wait(500ms)
     expect run_command("settle books").stdout
       .ends_with("acme           0.00\nbolt           0.00\n")
+    expect first.wait_for_exit(1m) == 0
   })
 }
 
@@ -208,7 +216,7 @@ fn expect_settles_in_time(edit history: History, edit rng: Rng) {
   }
 
   write_books(history.books)
-  set_clock(today.start_of_day() + 1h * rng.below(24))
+  set_clock(today.start_of_day() + 1m * rng.between(1, 24 * 60 - 1))
   exit_code = run_command("settle books --on {day}").exit_code
   expect keeps_final_payments(before, saved_ledger(), today)
   expect (exit_code, saved_ledger())

@@ -6,7 +6,7 @@ import ./books { Books }
 import ./caps { Caps, final_count }
 import ./facts
 import ./lead { Lead, LeadId, PartnerMonth, is_in_order, share_period }
-import ./ledger { Entries, Entry, Ledger, leads_to }
+import ./ledger { Entries, Entry, Ledger, alters_final_payment, leads_to }
 import ./replay { Standing, payment_count, replay }
 import ./rules
 import ./statement { Change, Statement, TooLarge, add_up }
@@ -22,11 +22,37 @@ AlteredInquiry is Shown {
   }
 }
 
+// A ledger can't go back, so a mistyped year would end every dispute and block every settlement.
+pub data FutureDay { day: Date }
+
+// A settlement that's dated before today would change a payment whose deadline has passed since.
+pub data DisputeEnded { lead: LeadId }
+
+DisputeEnded is Shown {
+  fn text(self) -> LogLine {
+    "the payment for lead {@lead} is now past dispute, so an earlier date can't change it"
+  }
+}
+
 // Settles everything that's known at the end of `day`, and returns the statement. It's safe to
-// repeat, since a second settlement on one day is only recorded if it changes something.
-pub fn settle(edit ledger: Ledger, books: Books, day: Date) -> Statement {
-  claim if rules.can_settle(books, old ledger, day) { succeeds or fails TooLarge } else { fails }
+// repeat, since a second settlement on one day is only recorded if it changes something. Pass
+// `today` unless `day` is known to be the real date.
+pub fn settle(edit ledger: Ledger, books: Books, day: Date, today: Date? = none) -> Statement {
+  claim if rules.can_settle(books, old ledger, day) and day <= (today else day) {
+    succeeds or fails TooLarge or fails DisputeEnded
+  } else {
+    fails
+  }
+
+  claim if fails DisputeEnded(_) {
+    rules.changes_final_payment(preview(old ledger, books, day), today else day)
+      and day < (today else day)
+  }
+
   claim if fails { identical(ledger, old ledger) }
+
+  // No choice of `day` takes back a payment that's past dispute today.
+  claim rules.keeps_final_payments((old ledger).entries, ledger.entries, today else day)
   claim if succeeds {
     rules.all_hold(books, (old ledger).entries, ledger.entries, day)
   }
@@ -48,7 +74,13 @@ pub fn settle(edit ledger: Ledger, books: Books, day: Date) -> Statement {
     }
   }
 
+  real_day = today else day
+  if day > real_day { fail FutureDay { day } }
   statement = preview(ledger, books, day)
+  for id, change in statement.changes {
+    if alters_final_payment(change, real_day) { fail DisputeEnded { lead: id } }
+  }
+
   if statement.changes.is_empty() and ledger.statements.last()?.day == day { return statement }
 
   // So the panic below can't happen.

@@ -72,6 +72,14 @@ pub spec fn keeps_final_payments(before: Entries, after: Entries, day: Date) -> 
   }
 }
 
+pub spec fn changes_final_payment(statement: Statement, day: Date) -> Bool {
+  any _, change in statement.changes {
+    change.was?.payment is some(payment)
+      and payment.deadline < day
+      and change.now.payment != payment
+  }
+}
+
 // Rule 3. No partner is paid for more leads in a month than its cap.
 pub spec fn keeps_caps(books: Books, entries: Entries) -> Bool {
   every partner: PartnerId {

@@ -16,10 +16,12 @@ awk -v count="$count" 'BEGIN {
       i, i % 200, int(i / 2), int(day / 28) + 1, day % 28 + 1, i % 2
   }
 }' > books/inquiries.csv
+
+# There's a century to dispute, so that the payments are still open by the real clock.
 awk 'BEGIN {
   printf "{\"exclusion_days\": 400, \"partners\": {"
   for (p = 0; p < 200; p++)
-    printf "%s\"p%d\": {\"dispute_days\": 30, \"prices\": {\"2025-01-01\": 2}, %s}",
+    printf "%s\"p%d\": {\"dispute_days\": 36500, \"prices\": {\"2025-01-01\": 2}, %s}",
       (p ? "," : ""), p, (p % 2 ? "\"caps\": {\"2025-01\": 10}" : "\"caps\": {}")
   print "}}"
 }' > books/terms.json
@@ -46,7 +48,7 @@ expect_total 2026-01-01 "$count"
 expect_total 2026-01-10 $((capped - count))
 expect_total 2026-01-20 $((2 - capped))
 
-"$PROGRAM" preview books --on 2026-12-31 > out
+"$PROGRAM" preview books --on 2200-01-01 > out
 grep -qx 'No lead has changed.' out
 "$PROGRAM" history books > out
 test "$(grep -c '^Settlement of' out)" = 3

@@ -14,11 +14,17 @@ for run in $runs; do wait "$run"; done
 test "$(cat first.* | grep -cx 'acme  *+120.00')" = 1
 test "$(cat first.* | grep -cx 'acme  *0.00')" = 3
 
-"$PROGRAM" settle books --on 2026-02-15 > second
+"$PROGRAM" preview books --on 2026-02-15 > second
 grep -qx 'acme  *-80.00' second
 grep -qx 'bolt  *-2.50' second
+
+# By the real clock, it's too late to take those payments back.
+status=0
+"$PROGRAM" settle books --on 2026-02-15 2> refusal || status=$?
+test "$status" = 1
+grep -q 'lead A1 is now past dispute' refusal
 
 "$PROGRAM" settle books --on 2026-04-01 > third
 grep -q '^A2 .* 0.00 .*rejected, but past dispute$' third
 
-test "$("$PROGRAM" history books | grep -c '^Settlement of')" = 3
+test "$("$PROGRAM" history books | grep -c '^Settlement of')" = 2
