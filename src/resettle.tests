@@ -68,6 +68,14 @@ test "withdrawing a rejection restores the payments" {
     == owed(acme: 40, bolt: 2.50)
 }
 
+test "correcting a price by a cent doesn't give more time to take a payment back" {
+  var books = sample_books(), ledger = after_january()
+  books.terms.partners["acme"].prices[date("2026-01-01")] = 40.01
+  expect settle(edit ledger, books, date("2026-03-18")).adjustments == owed(acme: 0.01, bolt: 0)
+  books.rejections.push(Rejection { lead: "A1", on: date("2026-04-30") })
+  expect settle(edit ledger, books, date("2026-04-30")).adjustments == owed(acme: 0, bolt: 0)
+}
+
 test "a cap can be lowered until the payments are final" {
   var books = sample_books()
   books.terms.partners["bolt"].caps[month("2026-01")] = 0
