@@ -12,6 +12,7 @@ pub spec fn all_hold(books: Books, before: Entries, after: Entries, day: Date) -
   matches_books(books, after, day)
     and pays_once_per_period(books, before, after, day)
     and keeps_final_payments(before, after, day)
+    and keeps_deadlines(before, after)
     and keeps_caps(books, after)
     and has_true_verdicts(books, before, after, day)
     and pays_by_verdict(books, before, after, day)
@@ -72,6 +73,16 @@ pub spec fn keeps_final_payments(before: Entries, after: Entries, day: Date) -> 
   }
 }
 
+// Rule 2 would be empty if a deadline could be put off. It stays as long as the lead is paid.
+pub spec fn keeps_deadlines(before: Entries, after: Entries) -> Bool {
+  every id, entry in before {
+    if entry.standing.payment is some(was) and after.get(id)?.standing.payment is some(now) {
+      now.deadline == was.deadline
+    }
+  }
+}
+
+// Whether a statement changes a payment that's past dispute on `day`.
 pub spec fn changes_final_payment(statement: Statement, day: Date) -> Bool {
   any _, change in statement.changes {
     change.was?.payment is some(payment)
