@@ -43,7 +43,8 @@ SPEC.md is silent on these. Each has the answer that the program gives today.
   it's paid. A cap counts leads, not money. Months before a partner's first cap have none.
 - A payment can still be taken back on the day of its deadline. A change to `dispute_days` doesn't
   move the deadline of a payment that's been made.
-- If a price is corrected, a payment that's still open is replaced, and gets a new deadline.
+- If a price is corrected, a payment that's still open gets the new amount, and keeps its deadline. A
+  lead whose payment was taken back in time gets a new deadline if it's paid again.
 - Inquiries, rejections and merges dated after a settlement wait for a later one. One that's reported
   late takes effect at the next. Deleting a rejection or a merge withdraws it.
 - An inquiry that's been settled has to stay in the books, with the same partner and time. To correct

@@ -81,8 +81,8 @@ src/rules.stet states the rules, and src/facts.stet says what the books mean.
   dispute.
 - Apart from payments past dispute:
   - A rejected lead isn't paid, and a payable one is paid the price of the day it came.
-  - A payment keeps its deadline unless its amount changes. A new one gets its partner's full time
-    to dispute.
+  - A payment keeps its deadline as long as its lead stays paid, even if the price is corrected. A
+    new one gets its partner's full time to dispute.
   - A month's places go to its earliest leads.
   - Nothing else is paid in the period of a first lead that's over its cap.
 - A statement lists just the leads whose standing changed, and a partner's adjustment is just the

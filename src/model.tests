@@ -107,7 +107,7 @@ fn model_standings(rows: [Row]) -> Standings? {
       Standing { verdict: :over_cap }
     } else {
       winners.push(row)
-      payment = if row.paid?.amount == row.offer.amount { row.paid } else { row.offer }
+      payment = Payment { ..row.offer, deadline: row.paid?.deadline else row.offer.deadline }
       Standing { verdict: :payable, payment }
     }
 

@@ -51,11 +51,11 @@ pub fn replay(leads: [Lead], period: Duration, caps: Caps, day: Date) -> List<St
     }
   }
 
-  // A payment keeps its deadline unless its amount changes, and a new one gets the full time.
+  // A payment that stands keeps its deadline, and a new one gets the full time.
   claim if succeeds {
     every i, lead in leads {
-      if not lead.is_final(day) and result[i].payment is some(payment) {
-        payment == if lead.paid?.amount == lead.offer.amount { lead.paid } else { lead.offer }
+      if result[i].payment is some(payment) {
+        payment.deadline == (lead.paid else lead.offer).deadline
       }
     }
   }
@@ -143,13 +143,10 @@ fn verdict_for(leads: [Lead], screening: Screening, is_paid: Bool) -> Verdict {
   }
 }
 
-// A payment that stands keeps its deadline, or it would never become final. One whose price has
-// been corrected is replaced, if there's still time.
+// A payment that stands keeps its deadline, or it would never become final. Its amount follows a
+// corrected price, if there's still time.
 fn payment_for(lead: Lead, day: Date) -> Payment {
   payment = lead.paid else return lead.offer
-  if payment.is_past_dispute(day) or payment.amount == lead.offer.amount {
-    payment
-  } else {
-    lead.offer
-  }
+  if payment.is_past_dispute(day) { return payment }
+  Payment { ..payment, amount: lead.offer.amount }
 }

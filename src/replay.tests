@@ -38,9 +38,9 @@ test "a payment that stands keeps its deadline" {
   expect replayed([lead])[0].payment == lead.paid
 }
 
-test "a corrected price replaces a payment only until its deadline" {
+test "a corrected price changes a payment's amount, and only until its deadline" {
   offer = Payment { amount: 35, deadline: date("2026-07-01") }
   lead = Lead { ..lead_on(0), offer }
-  expect replayed([paid(lead)])[0].payment == offer
+  expect replayed([paid(lead)])[0].payment == Payment { amount: 35, deadline: today }
   expect replayed([final(lead)])[0].payment == final(lead).paid
 }

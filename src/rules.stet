@@ -129,7 +129,7 @@ pub spec fn has_true_verdict(
 }
 
 // Rules 4 and 5. Unless its payment is past dispute, a lead is paid just if it's payable, and then
-// at its price. A payment whose amount hasn't changed keeps its deadline.
+// at its price. A new payment gets the full time to dispute.
 pub spec fn pays_by_verdict(books: Books, before: Entries, after: Entries, day: Date) -> Bool {
   every id, entry in after {
     was = before.get(id)?.standing.payment
@@ -137,7 +137,9 @@ pub spec fn pays_by_verdict(books: Books, before: Entries, after: Entries, day: 
       entry.standing.payment == was
     } else if entry.standing.verdict is :payable {
       facts.new_payment(books, entry.partner, entry.received, day) is some(offer)
-        and entry.standing.payment == if was?.amount == offer.amount { was } else { offer }
+        and entry.standing.payment is some(payment)
+        and payment.amount == offer.amount
+        and (was is not none or payment.deadline == offer.deadline)
     } else {
       not is_paid(entry)
     }
