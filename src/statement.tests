@@ -27,3 +27,13 @@ test "an adjustment that doesn't fit is refused" {
   ])
   expect add_up([], changes) fails TooLarge { partner: "acme" }
 }
+
+test "an adjustment that fits isn't refused for a total along the way" {
+  most = Money.units(Int.max_value())
+  changes: Map<LeadId, Change> = Map.of_pairs([
+    ("huge", change("acme", was: none, now: most)),
+    ("gained", change("acme", was: none, now: 0.01)),
+    ("lost", change("acme", was: 0.01, now: none)),
+  ])
+  expect add_up([], changes)["acme"] == most
+}
