@@ -114,7 +114,7 @@ internal fn Ledger.check_day(self, day: Date) {
   }
 }
 
-fn follows(change: Change, entry: Entry?) -> Bool {
+internal fn follows(change: Change, entry: Entry?) -> Bool {
   entry == change.was.map(standing => Entry {
     partner: change.partner,
     received: change.received,

@@ -44,6 +44,7 @@ pub fn settle(edit ledger: Ledger, books: Books, day: Date, today: Date? = none)
     fails
   }
 
+  claim if fails TooLarge(_) { rules.is_too_large(books, (old ledger).entries, day) }
   claim if fails DisputeEnded(_) {
     rules.changes_final_payment(preview(old ledger, books, day), today else day)
       and day < (today else day)
@@ -92,6 +93,7 @@ pub fn settle(edit ledger: Ledger, books: Books, day: Date, today: Date? = none)
 // Returns the statement that `settle` would record.
 pub fn preview(ledger: Ledger, books: Books, day: Date) -> Statement {
   claim if rules.can_settle(books, ledger, day) { succeeds or fails TooLarge } else { fails }
+  claim if fails TooLarge(_) { rules.is_too_large(books, ledger.entries, day) }
   claim if succeeds { result.day == day and ledger.accepts(result) }
   claim if succeeds {
     every partner, _ in books.terms.partners { result.adjustments.has(partner) }
@@ -132,6 +134,7 @@ pub fn preview(ledger: Ledger, books: Books, day: Date) -> Statement {
     })
   }
 
+  prove rules.calls_for(books, ledger.entries, changes, day)
   Statement { day, adjustments: add_up(books.terms.partners.keys().sorted(), changes), changes }
 }
 

@@ -4,8 +4,8 @@ import time { Date, YearMonth }
 import ./books { Books }
 import ./facts
 import ./lead { LeadId }
-import ./ledger { Entries, Entry, Ledger, cents_adjusted, cents_paid, leads_to }
-import ./statement { Statement }
+import ./ledger { Entries, Entry, Ledger, cents_adjusted, cents_paid, follows, leads_to }
+import ./statement { Change, Statement, totals_fit }
 import ./terms { PartnerId }
 
 pub spec fn all_hold(books: Books, before: Entries, after: Entries, day: Date) -> Bool {
@@ -26,6 +26,25 @@ pub spec fn can_settle(books: Books, ledger: Ledger, day: Date) -> Bool {
     and facts.is_complete(books, day)
     and is_in_books(books, ledger.entries, day)
     and final_payments_fit_caps(books, ledger.entries, day)
+}
+
+// Whether the changes that the rules call for add up to more than Money can hold.
+pub spec fn is_too_large(books: Books, before: Entries, day: Date) -> Bool {
+  any changes: Map<LeadId, Change> {
+    calls_for(books, before, changes, day) and not totals_fit(changes.values())
+  }
+}
+
+// Whether these changes start from the entries `before`, and end with all the rules kept.
+pub spec fn calls_for(
+  books: Books,
+  before: Entries,
+  changes: Map<LeadId, Change>,
+  day: Date,
+) -> Bool {
+  (every id, change in changes { follows(change, before.get(id)) }) and every after: Entries {
+    if leads_to(before, changes, after) { all_hold(books, before, after, day) }
+  }
 }
 
 pub spec fn is_in_books(books: Books, entries: Entries, day: Date) -> Bool {

@@ -34,10 +34,10 @@ pub spec fn cents_gained(changes: [Change], partner: PartnerId) -> Int {
   changes.sum(change => if change.partner == partner { change.amount().units } else { 0 })
 }
 
-// Each partner's total fits in Money, all the way through these changes.
+// Each partner's total fits in Money.
 pub spec fn totals_fit(changes: [Change]) -> Bool {
-  every at, change in changes {
-    Int.min_value() <= cents_gained(changes[..at + 1], change.partner) <= Int.max_value()
+  every partner: PartnerId {
+    Int.min_value() <= cents_gained(changes, partner) <= Int.max_value()
   }
 }
 
