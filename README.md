@@ -110,7 +110,7 @@ Of any ledger (src/ledger.stet):
 - That settling again, waiting or reordering the books moves no money.
 - Which comes first of two leads from the same microsecond, which lead a duplicate names if several
   would do, and the order of a statement's lines.
-- Which reason a refusal gives, and that `settle` only finds an adjustment too large when it is.
+- Which reason a refusal gives.
 - Reading the books, saving, the report and the command. That includes its passing the clock's date
   to `settle`, two runs at once, kills, power cuts and a failing disk.
 

@@ -57,29 +57,37 @@ pub fn add_up(partners: [PartnerId], changes: Map<LeadId, Change>) -> Map<Partne
     }
   }
 
-  var totals = Map<PartnerId, Money>()
+  // A running total may not fit in Money, even if the whole one does.
+  var cents = Map<PartnerId, i128>()
   for at, partner in partners {
-    invariant every other: PartnerId { totals.has(other) == partners[..at].has(other) }
-    invariant every _, total in totals { total == 0 }
+    invariant every other: PartnerId { cents.has(other) == partners[..at].has(other) }
+    invariant every _, total in cents { total == 0 }
 
-    totals[partner] = 0
+    cents[partner] = 0
   }
 
   for _, change in changes {
     spec done = changes.values()[..changes.size - _rest.size()]
 
-    invariant totals_fit(done)
     invariant every partner: PartnerId {
-      totals.has(partner)
+      cents.has(partner)
         == (partners.has(partner) or done.any(earlier => earlier.partner == partner))
     }
 
     invariant every partner: PartnerId {
-      (totals.get(partner)?.units else 0) == cents_gained(done, partner)
+      (cents.get(partner) else 0) == cents_gained(done, partner)
     }
 
-    edit total = totals.get_or_insert(change.partner, 0)
-    total = total.checked_add(change.amount()) else fail TooLarge { partner: change.partner }
+    cents.get_or_insert(change.partner, 0) += change.amount().units
+  }
+
+  var totals = Map<PartnerId, Money>()
+  for partner, total in cents {
+    invariant every other: PartnerId {
+      totals.get(other)?.units == if _rest.has(other) { none } else { cents.get(other) }
+    }
+
+    totals[partner] = Money.units(Int.of(total) else fail TooLarge { partner })
   }
 
   totals
