@@ -1,7 +1,7 @@
 import ./books { Books, Rejection }
 import ./ledger { Ledger }
-import ./resettle { settle }
-import ./samples { date, sample_books }
+import ./resettle { preview, settle }
+import ./samples { date, inquiry, sample_books }
 import ./terms { PartnerId }
 
 // Settles on February 1, and then again on `day` with A1 rejected.
@@ -38,4 +38,11 @@ test "a name can't forge a line or control the terminal" {
   adjustments: Map<PartnerId, Money> = Map.of_pairs([("x\nacme\u{1b}", 0)])
   text = report(Statement { day: date("2026-02-01"), adjustments, changes: Map() })
   expect text.contains("x\u{fffd}acme\u{fffd}")
+}
+
+test "one long lead id doesn't widen every line" {
+  var books = sample_books()
+  books.inquiries.push(inquiry("x".repeat(10_000), "acme", "cy", "2026-01-25T09:00:00Z"))
+  expect report(preview(Ledger.new(), books, date("2026-02-01")))
+    .contains("\nA1    acme     2026-01-05  +40.00  new  paid, deadline 2026-03-18\n")
 }
