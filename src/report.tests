@@ -1,7 +1,10 @@
+import random { Rng }
 import ./books { Books, Rejection }
+import ./lead { LeadId }
 import ./ledger { Ledger }
 import ./resettle { preview, settle }
 import ./samples { date, inquiry, sample_books }
+import ./statement { Change }
 import ./terms { PartnerId }
 
 // Settles on February 1, and then again on `day` with A1 rejected.
@@ -45,4 +48,41 @@ test "one long lead id doesn't widen every line" {
   books.inquiries.push(inquiry("x".repeat(10_000), "acme", "cy", "2026-01-25T09:00:00Z"))
   expect report(preview(Ledger.new(), books, date("2026-02-01")))
     .contains("\nA1    acme     2026-01-05  +40.00  new  paid, deadline 2026-03-18\n")
+}
+
+// Most are short, and a few are thousands of bytes long.
+fn any_name(prefix: Str, edit rng: Rng) -> Text {
+  prefix + "x".repeat(rng.below(if rng.chance(0.05) { 10_000 } else { 20 }))
+}
+
+// `names` has those that belong on each line after the heading.
+fn expect_lines(table_text: Str, names: [List<Text>]) {
+  lines = table_text.lines()[1..]
+  expect lines.size == names.size
+  for at, line in lines {
+    expect names[at].all(name => line.contains(name))
+    expect line.size <= names[at].sum(name => name.size) + 1_000
+  }
+}
+
+test "a line has its own names whole, and doesn't grow with those of others" (seed: Int) {
+  var rng = random.new(seed), changes = Map<LeadId, Change>()
+  var adjustments = Map<PartnerId, Money>(), names = List<List<Text>>()
+  for number in 0..50 {
+    row = ["L", "P", "W", "N"].map(letter => any_name("{letter}{number}", edit rng))
+    changes[row[0]] = Change {
+      partner: row[1],
+      received: Moment.epoch(),
+      was: Standing { verdict: :duplicate(row[2]) },
+      now: Standing { verdict: :duplicate(row[3]) },
+    }
+
+    adjustments[row[1]] = 0
+    names.push(row)
+  }
+
+  text = report(Statement { day: date("2026-02-01"), adjustments, changes })
+  parts = text.split_text("\n\n").list()
+  expect_lines(parts[1], names)
+  expect_lines(parts[2], names.map(row => copy row[1..2]))
 }
