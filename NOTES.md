@@ -54,3 +54,5 @@ SPEC.md is silent on these. Each has the answer that the program gives today.
 - A settlement can't be dated before the last one, or after today. One that's dated before today is
   refused if it would change a payment whose deadline has passed since. Dating it today then works.
 - A second settlement on one day is only recorded if it changes something.
+- A report never cuts a name short, but a line with a cell of over 100 bytes isn't lined up with the
+  others.

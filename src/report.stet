@@ -1,6 +1,6 @@
 // A statement as text for people to read.
 import time
-import unicode
+import unicode { Align }
 import ./replay { Standing }
 import ./statement { Statement }
 import ./terms { Money }
@@ -18,13 +18,29 @@ fn changes_table(statement: Statement) -> Text {
     rows.push([id, change.partner, received, signed(change.amount()), was, describe(change.now)])
   }
 
-  unicode.format_table(rows, [:left, :left, :left, :right])
+  line_up(rows, [:left, :left, :left, :right])
 }
 
 fn adjustments_table(statement: Statement) -> Text {
   var rows: List<List<Text>> = [["Partner", "Adjustment"]]
   for partner, amount in statement.adjustments { rows.push([partner, signed(amount)]) }
-  unicode.format_table(rows, [:left, :right])
+  line_up(rows, [:left, :right])
+}
+
+// In bytes. If every row were padded to a longer cell, one huge name could fill the memory.
+const widest_aligned_cell = 100
+
+// A row with a very long cell is written on its own, and so are the rows before and after it.
+fn line_up(rows: [List<Text>], alignments: [Align]) -> Text {
+  var text = "", start = 0
+  for at, row in rows {
+    if row.all(cell => cell.size <= widest_aligned_cell) { continue }
+    text += unicode.format_table(rows[start..at], alignments)
+    text += unicode.format_table(rows[at..=at], alignments)
+    start = at + 1
+  }
+
+  text + unicode.format_table(rows[start..], alignments)
 }
 
 fn describe(standing: Standing) -> Text {
