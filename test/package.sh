@@ -1,0 +1,34 @@
+#!/bin/sh
+# Adds the library to another project, and uses it there as README.md says to.
+set -eu
+
+stet new app tool empty > /dev/null
+library=$(cd "$(dirname "$0")/../src" && pwd)
+cd app
+stet add "$library" sales/resettle
+
+cat > src/main.stet <<'END'
+import time { Date }
+import sales/resettle { settle }
+import sales/resettle/books { Books, Inquiry, Rejection }
+import sales/resettle/ledger { Ledger }
+import sales/resettle/terms { Contract, Terms }
+
+fn main() {
+  day = Date { year: 2026, month: 1, day: 5 }
+  contract = Contract { dispute_days: 45, prices: Map.of_pairs([(day, 40)]) }
+  var books = Books {
+    terms: Terms { exclusion_days: 30, partners: Map.of_pairs([("acme", contract)]) },
+    inquiries: [
+      Inquiry { lead: "A1", partner: "acme", prospect: "ann", received: day.start_of_day() },
+    ],
+  }
+
+  var ledger = Ledger.new()
+  paid = settle(edit ledger, books, day)
+  books.rejections.push(Rejection { lead: "A1", on: day })
+  taken_back = settle(edit ledger, books, day)
+  Console.print("{paid.adjustments["acme"]} {taken_back.adjustments["acme"]}")
+}
+END
+test "$(stet run src/main.stet)" = "40.00 -40.00"
