@@ -46,13 +46,14 @@ saved, and 3 if the output was lost. A million inquiries take about 5 seconds an
 
 ## The library
 
-It's all of src/ but main.stet and folder.stet, and it uses no files and no clock. From a module in src/:
+It's all of src/ but main.stet and folder.stet, and it uses no files and no clock. In your own project,
+run `stet add PATH/src sales/resettle`, where PATH is this folder. Then:
 
 ```stet
 import time { Date }
-import ./books { Books, Rejection }
-import ./ledger { Ledger }
-import ./resettle { settle }
+import sales/resettle { settle }
+import sales/resettle/books { Books, Rejection }
+import sales/resettle/ledger { Ledger }
 
 pub fn reject(edit books: Books, edit ledger: Ledger, lead: Str, today: Date) {
   books.rejections.push(Rejection { lead, on: today })

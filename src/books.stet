@@ -1,4 +1,6 @@
 // The company's records, and how they become the leads that are replayed.
+pub module
+
 import csv { Csv }
 import graph { UnionFind }
 import time { Date }
@@ -53,7 +55,7 @@ BooksError is Shown {
 
 // Returns the leads as they were known at the end of `day`, in the order that they came, with ties
 // in order of id. `paid` gives a lead's standing payment.
-pub fn Books.leads_on(self, day: Date, paid: fn(LeadId) -> Payment?) -> List<Lead> {
+internal fn Books.leads_on(self, day: Date, paid: fn(LeadId) -> Payment?) -> List<Lead> {
   claim succeeds == facts.is_complete(self, day)
   claim if succeeds { is_in_order(result) and @agrees_with(result, day) }
   claim if succeeds {
@@ -101,7 +103,7 @@ pub fn Books.leads_on(self, day: Date, paid: fn(LeadId) -> Payment?) -> List<Lea
 }
 
 // There's one lead for each inquiry that has come, and each says what the books do.
-pub spec fn Books.agrees_with(self, leads: [Lead], day: Date) -> Bool {
+internal spec fn Books.agrees_with(self, leads: [Lead], day: Date) -> Bool {
   leads.all_distinct(lead => lead.id)
     and every inquiry in @inquiries {
       if facts.has_come(inquiry, day) {
@@ -116,7 +118,7 @@ pub spec fn Books.agrees_with(self, leads: [Lead], day: Date) -> Bool {
     }
 }
 
-pub spec fn Books.describes(self, lead: Lead, day: Date) -> Bool {
+internal spec fn Books.describes(self, lead: Lead, day: Date) -> Bool {
   partner = lead.counts_toward.partner
   facts.has_inquiry(self, lead.id, partner, lead.received, day)
     and lead.counts_toward.month == facts.month_of(lead.received)
@@ -125,7 +127,7 @@ pub spec fn Books.describes(self, lead: Lead, day: Date) -> Bool {
 }
 
 // Returns the cap of each month that these leads count toward.
-pub fn Books.caps_for(self, leads: [Lead]) -> Caps {
+internal fn Books.caps_for(self, leads: [Lead]) -> Caps {
   claim @agrees_with_caps(result, leads)
 
   var caps = Caps()
@@ -146,7 +148,7 @@ pub fn Books.caps_for(self, leads: [Lead]) -> Caps {
 }
 
 // Every cap is the one in the terms, and none that applies to these leads is missing.
-pub spec fn Books.agrees_with_caps(self, caps: Caps, leads: [Lead]) -> Bool {
+internal spec fn Books.agrees_with_caps(self, caps: Caps, leads: [Lead]) -> Bool {
   every month, cap in caps { facts.cap_for(self, month.partner, month.month) == cap }
     and every lead in leads {
       month = lead.counts_toward

@@ -1,4 +1,6 @@
 // An inquiry as the replay sees it, and what the replay can decide about it.
+pub module
+
 import time { Date, YearMonth }
 import ./terms { PartnerId, Price }
 
@@ -12,7 +14,7 @@ pub fn Payment.is_past_dispute(self, day: Date) -> Bool { @deadline < day }
 // What a cap applies to.
 pub data PartnerMonth { partner: PartnerId, month: YearMonth }
 
-pub data Lead {
+internal data Lead {
   id: LeadId,
   received: Moment,
   prospect: Size,  // Leads that have been merged have the same number.
@@ -23,20 +25,20 @@ pub data Lead {
 }
 
 // Whether the lead has a payment that can no longer be taken back.
-pub fn Lead.is_final(self, day: Date) -> Bool {
+internal fn Lead.is_final(self, day: Date) -> Bool {
   // The replay's claims lean on this function, so its meaning is pinned here.
   claim result == (@paid is some(payment) and day > payment.deadline)
 
   @paid is some(payment) and payment.is_past_dispute(day)
 }
 
-pub spec fn is_in_order(leads: [Lead]) -> Bool {
+internal spec fn is_in_order(leads: [Lead]) -> Bool {
   every j in 0..leads.size {
     every i in 0..j { leads[i].received <= leads[j].received }
   }
 }
 
 // Whether two leads are from one prospect, and less than an exclusion period apart.
-pub spec fn share_period(a: Lead, b: Lead, period: Duration) -> Bool {
+internal spec fn share_period(a: Lead, b: Lead, period: Duration) -> Bool {
   a.prospect == b.prospect and a.received - b.received < period and b.received - a.received < period
 }

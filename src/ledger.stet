@@ -1,9 +1,11 @@
 // The statements that have been issued, and where they leave each lead.
+pub module
+
 import time { Date }
 import ./books { Arrival }
 import ./lead { LeadId, Payment }
 import ./replay { Standing }
-import ./statement { Change, Statement, add_up, cents_gained, totals_fit }
+import ./statement { Change, Statement, TooLarge, add_up, cents_gained, totals_fit }
 import ./terms { PartnerId }
 
 pub data Entry { partner: PartnerId, received: Arrival, standing: Standing }
@@ -78,7 +80,7 @@ pub spec fn Ledger.accepts(self, statement: Statement) -> Bool {
 
 // Adds a statement, if it follows from those before it. This is the only way to change a ledger. To
 // restore one, record its saved statements in order.
-pub fn Ledger.record(edit self, take statement: Statement) {
+pub fn Ledger.record(edit self, take statement: Statement) fails LedgerError | TooLarge {
   claim succeeds == (old self).accepts(old statement)
   claim if fails { identical(self, old self) }
   claim if succeeds { identical(@statements, old @statements + [old statement]) }

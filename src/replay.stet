@@ -1,4 +1,6 @@
 // Decides, from the whole history, what each lead should have been paid as of one day.
+pub module
+
 import time { Date }
 import ./caps { Caps, fill_caps, final_count, paid_count }
 import ./duplicates { Screening, screen }
@@ -10,7 +12,7 @@ pub type Verdict = payable | rejected | duplicate(of: LeadId) | over_cap
 pub data Standing { verdict: Verdict, payment: Payment? = none }
 
 // Returns each lead's standing on `day`. Fails with CapTooLow.
-pub fn replay(leads: [Lead], period: Duration, caps: Caps, day: Date) -> List<Standing> {
+internal fn replay(leads: [Lead], period: Duration, caps: Caps, day: Date) -> List<Standing> {
   proved require is_in_order(leads)
 
   claim succeeds == every month, cap in caps { final_count(leads, month, day) <= cap }
@@ -130,7 +132,7 @@ pub fn replay(leads: [Lead], period: Duration, caps: Caps, day: Date) -> List<St
   standings
 }
 
-pub spec fn payment_count(leads: [Lead], standings: [Standing], month: PartnerMonth) -> Int {
+internal spec fn payment_count(leads: [Lead], standings: [Standing], month: PartnerMonth) -> Int {
   range_list(0, min(leads.size, standings.size))
     .count(i => standings[i].payment is not none and leads[i].counts_toward == month)
 }

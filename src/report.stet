@@ -1,4 +1,6 @@
 // A statement as text for people to read.
+pub module
+
 import time
 import unicode { Align }
 import ./replay { Standing }

@@ -1,16 +1,20 @@
 // The library's main calls, which bring a ledger up to date with the books.
+pub module
+
 part proofs/resettle
 
 import time { Date, YearMonth }
-import ./books { Books }
+import ./books { Books, BooksError }
 import ./caps { Caps, final_count }
 import ./facts
 import ./lead { Lead, LeadId, PartnerMonth, is_in_order, share_period }
-import ./ledger { Entries, Entry, Ledger, alters_final_payment, leads_to }
+import ./ledger { Entries, Entry, Ledger, LedgerError, alters_final_payment, leads_to }
 import ./replay { Standing, payment_count, replay }
 import ./rules
 import ./statement { Change, Statement, TooLarge, add_up }
 import ./terms { PartnerId }
+
+pub type CapTooLow = caps.CapTooLow
 
 // Without a settled lead's inquiry, its payment couldn't be held to its cap or its exclusion
 // period.
@@ -37,7 +41,8 @@ DisputeEnded is Shown {
 // Settles everything that's known at the end of `day`, and returns the statement. It's safe to
 // repeat, since a second settlement on one day is only recorded if it changes something. Pass
 // `today` unless `day` is known to be the real date.
-pub fn settle(edit ledger: Ledger, books: Books, day: Date, today: Date? = none) -> Statement {
+pub fn settle(edit ledger: Ledger, books: Books, day: Date, today: Date? = none) -> Statement
+    fails BooksError | LedgerError | AlteredInquiry | CapTooLow | TooLarge | FutureDay | DisputeEnded {
   claim if rules.can_settle(books, old ledger, day) and day <= (today else day) {
     succeeds or fails TooLarge or fails DisputeEnded
   } else {
@@ -91,7 +96,8 @@ pub fn settle(edit ledger: Ledger, books: Books, day: Date, today: Date? = none)
 }
 
 // Returns the statement that `settle` would record.
-pub fn preview(ledger: Ledger, books: Books, day: Date) -> Statement {
+pub fn preview(ledger: Ledger, books: Books, day: Date) -> Statement
+    fails BooksError | LedgerError | AlteredInquiry | CapTooLow | TooLarge {
   claim if rules.can_settle(books, ledger, day) { succeeds or fails TooLarge } else { fails }
   claim if fails TooLarge(_) { rules.is_too_large(books, ledger.entries, day) }
   claim if succeeds { result.day == day and ledger.accepts(result) }

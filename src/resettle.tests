@@ -1,5 +1,4 @@
 import ./books { Inquiry, Merge, Rejection }
-import ./caps { CapTooLow }
 import ./replay { Verdict }
 import ./samples { date, inquiry, month, payable, sample_books }
 import ./terms { Money, PartnerId }

@@ -1,5 +1,4 @@
 import ./books { Rejection }
-import ./ledger { LedgerError }
 import ./resettle { settle }
 import ./samples { date, inquiry, sample_books }
 

@@ -1,4 +1,6 @@
 // What one settlement changes, and the adjustment that follows for each partner.
+pub module
+
 import time { Date }
 import ./books { Arrival }
 import ./lead { LeadId }
@@ -42,7 +44,7 @@ pub spec fn totals_fit(changes: [Change]) -> Bool {
 }
 
 // Returns an adjustment for each of `partners`, even if it's zero, and for any other with a change.
-pub fn add_up(partners: [PartnerId], changes: Map<LeadId, Change>) -> Map<PartnerId, Money> {
+internal fn add_up(partners: [PartnerId], changes: Map<LeadId, Change>) -> Map<PartnerId, Money> {
   claim succeeds == totals_fit(changes.values())
   claim if succeeds {
     every partner: PartnerId {

@@ -1,4 +1,6 @@
 // What the company has agreed with its partners.
+pub module
+
 import json { Json }
 import time { Date, YearMonth }
 
