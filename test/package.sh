@@ -32,3 +32,21 @@ fn main() {
 }
 END
 test "$(stet run src/main.stet)" = "40.00 -40.00"
+
+# Only `settle` holds a statement to the books, so a caller can't record one that it previewed.
+cat > src/main.stet <<'END'
+import time { Date }
+import sales/resettle { preview }
+import sales/resettle/books { Books }
+import sales/resettle/ledger { Ledger }
+import sales/resettle/terms { Terms }
+
+fn main() {
+  books = Books { terms: Terms { exclusion_days: 30, partners: Map() }, inquiries: [] }
+  var ledger = Ledger.new()
+  statement = preview(ledger, books, Date { year: 2026, month: 1, day: 5 })
+  ledger.record(statement)
+}
+END
+if stet check > out 2>&1; then echo "a caller can record its own statement"; exit 1; fi
+grep -q 'record.*internal' out
