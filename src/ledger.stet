@@ -78,9 +78,9 @@ pub spec fn Ledger.accepts(self, statement: Statement) -> Bool {
     }
 }
 
-// Adds a statement, if it follows from those before it. This is the only way to change a ledger. To
-// restore one, record its saved statements in order.
-pub fn Ledger.record(edit self, take statement: Statement) fails LedgerError | TooLarge {
+// Adds a statement, if it follows from those before it. This is the only way to change a ledger. It
+// knows nothing of caps or periods, so it's just for `settle`, and for reading a saved ledger back.
+internal fn Ledger.record(edit self, take statement: Statement) fails LedgerError | TooLarge {
   claim succeeds == (old self).accepts(old statement)
   claim if fails { identical(self, old self) }
   claim if succeeds { identical(@statements, old @statements + [old statement]) }
