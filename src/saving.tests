@@ -1,6 +1,6 @@
 import ./books { Rejection }
 import ./resettle { settle }
-import ./samples { date, inquiry, sample_books }
+import ./samples { date, inquiry, payable, sample_books }
 
 // Has every kind of verdict, and a time with microseconds.
 fn sample_ledger() -> Ledger {
@@ -27,4 +27,17 @@ test "a ledger whose statements contradict each other is refused" {
     "B2"
   )
   expect decode_ledger(saved.replace("-2.50", "-2.00")) fails LedgerError.wrong_adjustments(_)
+}
+
+// As an earlier version saved it, when a corrected price got a new deadline.
+const older_ledger = `{"statements":[{"day":"2026-02-01","adjustments":{"acme":40.00,"bolt":0.00},`
+  + `"changes":{"A1":{"partner":"acme","received":"2026-01-05T09:00:00.000Z",`
+  + `"now":{"verdict":"payable","payment":{"amount":40.00,"deadline":"2026-03-18"}}}}},`
+  + `{"day":"2026-03-18","adjustments":{"acme":0.01,"bolt":0.00},`
+  + `"changes":{"A1":{"partner":"acme","received":"2026-01-05T09:00:00.000Z",`
+  + `"was":{"verdict":"payable","payment":{"amount":40.00,"deadline":"2026-03-18"}},`
+  + `"now":{"verdict":"payable","payment":{"amount":40.01,"deadline":"2026-05-02"}}}}}]}`
+
+test "a ledger in which a deadline was moved still reads back" {
+  expect decode_ledger(older_ledger).entries["A1"].standing == payable(40.01, "2026-05-02")
 }
