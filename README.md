@@ -89,8 +89,7 @@ src/rules.stet states the rules, and src/facts.stet says what the books mean.
 - A statement lists just the leads whose standing changed, and a partner's adjustment is just the
   change in its payments. `settle` records the statement that `preview` returns, unless that changes
   nothing and its day is already settled.
-- A settlement is refused just for the reasons in NOTES.md, or for an adjustment that's too large to
-  count. A refused settlement leaves the ledger as it was.
+- A settlement is refused just for the reasons in NOTES.md, and then leaves the ledger as it was.
 
 Of any ledger (src/ledger.stet):
 - Each partner's adjustments add up to its payments that stand, its statements' days never go back,
@@ -111,6 +110,8 @@ Of any ledger (src/ledger.stet):
 - That settling again, waiting or reordering the books moves no money.
 - Which comes first of two leads from the same microsecond, which lead a duplicate names if several
   would do, and the order of a statement's lines.
+- Whether a lead that's past dispute and isn't rejected is shown as paid or as a duplicate. Its
+  payment stays either way.
 - Which reason a refusal gives.
 - Reading the books, saving, the report and the command. That includes its passing the clock's date
   to `settle`, two runs at once, kills, power cuts and a failing disk.

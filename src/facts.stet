@@ -1,5 +1,5 @@
-// What the books say on a given day, in the plainest terms. Only claims use these, and they share
-// no code with what prepares a settlement.
+// What the books say on a given day, in the plainest terms. Only claims use these. They share just
+// `price_on` and `cap_in` with what prepares a settlement, and those have claims of their own.
 import time { Date, YearMonth }
 import ./books { Books, Inquiry }
 import ./lead { LeadId, Payment }
