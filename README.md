@@ -33,6 +33,9 @@ The company owes a positive adjustment, and is owed a negative one. Without `--o
 and an earlier one that would change a payment whose deadline has since passed, as this one would.
 `history FOLDER` prints every settlement.
 
+**Dating a settlement back shortens the time to dispute,** since that runs from the date given with
+`--on`. If it's dated far enough back, its payments are final at once.
+
 | File in the folder | What it holds |
 |-|-|
 | terms.json | `exclusion_days`, and each partner's `dispute_days`, `prices` and optional `caps`. A price or a cap holds from its date or month until the next, and a cap of `null` lifts it |
@@ -40,6 +43,9 @@ and an earlier one that would change a payment whose deadline has since passed, 
 | rejections.csv | `lead,on` |
 | merges.csv | `lead,same_as,on`, naming two leads from one prospect |
 | ledger.json | Every statement so far, which `settle` writes. Keep it, or every lead is paid afresh |
+
+To erase an address, give all of that prospect's rows one new key of their own, such as `erased-17`.
+If you miss a row, its duplicate can become payable, and if you reuse a key, two prospects become one.
 
 The exit code is 1 if the settlement is refused, 2 for a bad argument or a file that can't be read or
 saved, and 3 if the output was lost. A million inquiries take about 5 seconds and 2 GB to settle.

@@ -165,8 +165,8 @@ pub spec fn pays_by_verdict(books: Books, before: Entries, after: Entries, day: 
   }
 }
 
-// Open questions 1 and 2. A first lead has its period to itself even if it's over its cap, and a
-// payment past dispute does even if its lead is rejected.
+// A first lead has its period to itself even if it's over its cap, and a payment past dispute does
+// even if its lead is rejected.
 pub spec fn counts_only_first_leads(
   books: Books,
   before: Entries,
