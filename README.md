@@ -10,11 +10,12 @@ is silent.
 
     stet build -o tmp/leads
     cp -R example tmp/books
+    tmp/leads start tmp/books
     tmp/leads settle tmp/books --on 2026-02-01
     tmp/leads preview tmp/books --on 2026-02-15
 
-Between the two, A1 is rejected and A3 is merged with A2. So bolt's duplicate B1 becomes payable, and
-pushes B2 over bolt's cap:
+Between the two dates, A1 is rejected and A3 is merged with A2. So bolt's duplicate B1 becomes payable,
+and pushes B2 over bolt's cap:
 
     Settlement of 2026-02-15
 
@@ -31,7 +32,8 @@ pushes B2 over bolt's cap:
 The company owes a positive adjustment, and is owed a negative one. Without `--on`, the day is today.
 `preview` saves nothing, and shows any day as if it were today. `settle` refuses a day in the future,
 and an earlier one that would change a payment whose deadline has since passed, as this one would.
-`history FOLDER` prints every settlement.
+`history FOLDER` prints every settlement. `start FOLDER` saves an empty ledger, for books that have
+never been settled. It refuses if there's a ledger.json already, even a damaged one.
 
 **Dating a settlement back shortens the time to dispute,** since that runs from the date given with
 `--on`. If it's dated far enough back, its payments are final at once.
@@ -47,8 +49,9 @@ and an earlier one that would change a payment whose deadline has since passed, 
 To erase an address, give all of that prospect's rows one new key of their own, such as `erased-17`.
 If you miss a row, its duplicate can become payable, and if you reuse a key, two prospects become one.
 
-The exit code is 1 if the settlement is refused, 2 for a bad argument or a file that can't be read or
-saved, and 3 if the output was lost. A million inquiries take about 5 seconds and 2 GB to settle.
+The exit code is 1 if a settlement or a `start` is refused, 2 for a bad argument or a file that can't be
+read or saved, and 3 if the output was lost. A million inquiries take about 5 seconds and 2 GB to
+settle.
 
 ## The library
 

@@ -9,6 +9,12 @@ import ./terms { Terms }
 
 pub data BadFile { name: Text, reason: Text }
 
+pub data AlreadyStarted {}
+
+AlreadyStarted is Shown {
+  fn text(self) -> LogLine { "there's already a ledger.json, so it was left as it is" }
+}
+
 // Every file has to be there, since taking a misnamed one as empty would pay for rejected leads.
 pub fn read_books(folder: Path) -> Books {
   Books {
@@ -24,6 +30,16 @@ pub fn read_books(folder: Path) -> Books {
 fn read_rows<T: Csv + Owned>(folder: Path, name: Str) -> List<T> {
   text = io.read_text("{folder}/{name}")
   csv.decode<T>(text, ',') catch e { fail BadFile { name, reason: "{e}" } }
+}
+
+// Even a damaged ledger is kept, since it may be the only record of what's been paid.
+pub fn start_ledger(folder: Path) {
+  io.save_new(
+    "{folder}/ledger.json",
+    encode_ledger(Ledger.new()),
+  ) catch io.Error { reason: :exists, .. } {
+    fail AlreadyStarted {}
+  }
 }
 
 pub fn read_ledger(folder: Path) -> Ledger { parse_ledger(io.read("{folder}/ledger.json")) }

@@ -3,7 +3,7 @@ import cli
 import io
 import system
 import time { Date }
-import ./folder { BadFile, change_ledger, read_books, read_ledger }
+import ./folder { BadFile, change_ledger, read_books, read_ledger, start_ledger }
 import ./ledger { Ledger }
 import ./report { report }
 import ./resettle { FutureDay }
@@ -11,6 +11,7 @@ import ./resettle { FutureDay }
 // Resettles payments for sales leads. FOLDER has terms.json, inquiries.csv, rejections.csv and
 // merges.csv, and settlements are saved there in ledger.json.
 type Command =
+  | start(folder: cli.File)          // save an empty ledger, for books that were never settled
   | settle(folder: cli.File, When)   // issue an adjustment for each partner
   | preview(folder: cli.File, When)  // print a day's settlement, and save nothing
   | history(folder: cli.File)        // print every settlement so far
@@ -27,10 +28,16 @@ fn today() -> Date { time.date(Clock.now()) }
 // Returns what to print.
 fn run(command: Command) -> Text {
   match command {
+    :start(folder) => start(folder.path())
     :settle(folder, when) => settle(folder.path(), when.on)
     :preview(folder, when) => preview(folder.path(), when.on else today())
     :history(folder) => read_ledger(folder.path()).statements.map(report).join("\n")
   }
+}
+
+fn start(folder: Path) -> Text {
+  start_ledger(folder)
+  "Started an empty ledger.\n"
 }
 
 fn settle(folder: Path, on: Date?) -> Text {

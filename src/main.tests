@@ -3,8 +3,8 @@ import csv { Csv }
 import json
 import random { Rng }
 import server/scenarios {
-  CommandResult, check_all_or_nothing, check_concurrent, move_clock, read_file, run_command,
-  set_disk_fault, start_command, write_file,
+  CommandResult, DiskFault, check_all_or_nothing, check_concurrent, move_clock, read_file,
+  run_command, set_disk_fault, start_command, write_file,
 }
 import ./books { Books }
 import ./caps { CapTooLow }
@@ -107,6 +107,46 @@ test "a missing file is reported" with scenarios {
   with_books(() => {
     expect run_command("preview other") == refusal(2, `"other/terms.json": no such file or folder`)
   })
+}
+
+const started = CommandResult { stdout: "Started an empty ledger.\n" }
+const already_started = refusal(1, "there's already a ledger.json, so it was left as it is")
+
+test "start saves an empty ledger, and doesn't read the books" with scenarios {
+  with_books(() => {
+    write_file("books/terms.json", "damaged")
+    expect run_command("start books") == started
+    expect read_file("books/ledger.json") == `{"statements":[]}` + "\n"
+    expect run_command("history books") == CommandResult {}
+  })
+}
+
+test "start leaves any ledger as it is, even on a full disk" with scenarios {
+  (saved, fault) = (each(`{"statements": []}`, "", "damaged"), each(DiskFault.ok, DiskFault.full))
+  with_books(() => {
+    write_file("books/ledger.json", saved)
+    set_disk_fault(fault, optional: true)
+    expect run_command("start books") == already_started
+    expect read_file("books/ledger.json") == saved
+  })
+}
+
+test "start says so if it can't save" with scenarios {
+  with_books(() => {
+    expect run_command("start other") == refusal(2, `"other/ledger.json": no such file or folder`)
+    set_disk_fault(:full)
+    expect run_command("start books") == refusal(2, `"books/ledger.json": the disk is full`)
+    expect read_file("books/ledger.json") is none
+  })
+}
+
+test "start takes turns with other runs" with scenarios {
+  second = each("start books", "settle books --on 2026-02-01", "preview books --on 2026-02-01")
+  with_books(() => check_concurrent("start books", second))
+}
+
+test "whatever fails, a new ledger is saved whole or not at all" with scenarios {
+  with_books(() => check_all_or_nothing("start books", reads: ["history books"]))
 }
 
 fn settle_january() {
