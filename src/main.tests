@@ -4,7 +4,7 @@ import json
 import random { Rng }
 import server/scenarios {
   CommandResult, DiskFault, check_all_or_nothing, check_concurrent, move_clock, read_file,
-  run_command, set_disk_fault, start_command, write_file,
+  remove_file, run_command, set_disk_fault, start_command, write_file,
 }
 import ./books { Books }
 import ./caps { CapTooLow }
@@ -270,6 +270,20 @@ test "any date is settled, unless it changes what's now past dispute" (seed: Int
       for _ in 0..rng.below(16) { history.advance(edit rng) }
       expect_settles_in_time(edit history, edit rng)
     }
+  })
+}
+
+test "a missing ledger is never taken for an empty one" with scenarios {
+  with_books(() => {
+    expect run_command("start books") == started
+    settle_january()
+    remove_file("books/ledger.json")
+    expect run_command("settle books") == refusal(
+      2,
+      "ledger.json is missing. Restore the file, or run `leads start FOLDER` if these books have "
+        + "never been settled",
+    )
+    expect read_file("books/ledger.json") is none
   })
 }
 
