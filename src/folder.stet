@@ -34,6 +34,8 @@ fn read_rows<T: Csv + Owned>(folder: Path, name: Str) -> List<T> {
 
 // Even a damaged ledger is kept, since it may be the only record of what's been paid.
 pub fn start_ledger(folder: Path) {
+  claim never uses files except [io.save_new]
+
   io.save_new(
     "{folder}/ledger.json",
     encode_ledger(Ledger.new()),
@@ -46,7 +48,12 @@ pub fn read_ledger(folder: Path) -> Ledger { parse_ledger(io.read("{folder}/ledg
 
 // Saves all of the change or none of it. Other runs wait their turn, so no lead is paid by two.
 pub fn change_ledger<E>(folder: Path, change: fn(edit Ledger) fails E) {
+  claim never uses files except [files.read, io.update]
+
   io.update("{folder}/ledger.json", contents => {
+    // Nothing is saved unless there was a ledger.
+    claim if contents is none { fails }
+
     var ledger = if contents is some(saved) { parse_ledger(saved) } else { Ledger.new() }
     change(edit ledger)
     encode_ledger(ledger).into_bytes()

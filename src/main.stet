@@ -23,10 +23,15 @@ data When {
 Command is cli.Cli
 When is cli.Cli { on as "--on DATE" }
 
+// These are the only ways to write a file.
+claim never uses files except [files.read, start_ledger, change_ledger]
+
 fn today() -> Date { time.date(Clock.now()) }
 
 // Returns what to print.
 fn run(command: Command) -> Text {
+  claim if command is not :start(_) { start_ledger never called }
+
   match command {
     :start(folder) => start(folder.path())
     :settle(folder, when) => settle(folder.path(), when.on)

@@ -287,6 +287,38 @@ test "a missing ledger is never taken for an empty one" with scenarios {
   })
 }
 
+type Action = start | settle | preview | history | lose_ledger | damage_ledger | wait_a_week
+
+// Runs a command, and checks what it does to the ledger's file.
+fn expect_keeps_ledger(command: Str) {
+  before = read_file("books/ledger.json")
+  result = run_command("{command} books")
+  after = read_file("books/ledger.json")
+  if before is none {
+    expect (after is not none) == (command == "start")
+    expect result.exit_code == if command is "start" | "preview" { 0 } else { 2 }
+  } else if command == "settle" and result.exit_code == 0 {
+    (was, now) = (decode_ledger(before else "").statements, saved_ledger().statements)
+    expect now.first_items(was.size) == was
+  } else {
+    expect after == before
+  }
+}
+
+test "only start creates a ledger, and nothing replaces one" (actions: [Action; 16])
+    with scenarios {
+  with_books(
+    () => for action in actions {
+      match action {
+        :start | :settle | :preview | :history => expect_keeps_ledger(action.name)
+        :lose_ledger => remove_file("books/ledger.json")
+        :damage_ledger => write_file("books/ledger.json", "damaged")
+        :wait_a_week => move_clock(24h * 7)
+      }
+    }
+  )
+}
+
 test "a ledger that can't be read is never taken for an empty one" with scenarios {
   command = each("settle", "preview", "history")
   with_books(() => {
