@@ -9,8 +9,6 @@ SPEC.md is silent on these. Each has the answer that the program gives today.
 - **Does a change to `exclusion_days` apply to past inquiries?** Yes, to the whole history. So
   shortening it pays old duplicates, however old, and lengthening it takes back open payments. It
   could hold from a date, as prices do.
-- **What if ledger.json is missing?** `settle` takes that for a first settlement, and pays every
-  lead afresh. Starting a ledger could be a command of its own.
 
 ## Rules that must always hold
 1. We never pay twice for one prospect within an exclusion period, unless both payments are already
@@ -22,6 +20,7 @@ SPEC.md is silent on these. Each has the answer that the program gives today.
 5. A rejected lead isn't paid, unless its payment was already past dispute.
 6. A partner's adjustments add up to exactly the payments that stand, so settling again with nothing
    new moves no money.
+7. Only `start` creates a ledger, and it never replaces one.
 
 ## Other rules
 - Days and months end in UTC.

@@ -44,14 +44,14 @@ never been settled. It refuses if there's a ledger.json already, even a damaged 
 | inquiries.csv | `lead,partner,prospect,received`, where `received` is an RFC 3339 time |
 | rejections.csv | `lead,on` |
 | merges.csv | `lead,same_as,on`, naming two leads from one prospect |
-| ledger.json | Every statement so far, which `settle` writes. Keep it, or every lead is paid afresh |
+| ledger.json | Every statement so far. `start` creates it, and `settle` adds to it. Without it, `settle` refuses, and `preview` shows a first settlement. If it's lost, restore it, since a new one would pay every lead afresh |
 
 To erase an address, give all of that prospect's rows one new key of their own, such as `erased-17`.
 If you miss a row, its duplicate can become payable, and if you reuse a key, two prospects become one.
 
-The exit code is 1 if a settlement or a `start` is refused, 2 for a bad argument or a file that can't be
-read or saved, and 3 if the output was lost. A million inquiries take about 5 seconds and 2 GB to
-settle.
+The exit code is 1 if a settlement or a `start` is refused, 2 for a bad argument or a file that's
+missing or can't be read or saved, and 3 if the output was lost. A million inquiries take about 5
+seconds and 2 GB to settle.
 
 ## The library
 
@@ -105,14 +105,18 @@ Of any ledger (src/ledger.stet):
   and no statement changes a payment that's past dispute on the statement's date. These are checked
   whenever a statement is recorded or read back. It's proved that a statement from `preview` passes.
 
+Of the command (src/main.stet and src/folder.stet):
+- It writes files in just two ways. Only `start` uses the one for a new file, which can't replace
+  another. The other saves nothing unless it found a ledger.
+
 ## Where the proofs stop
 
-- They start from a `Books` and a `Ledger`, and end at a `Statement` and a `Ledger`. They don't cover
-  files, the clock or the report.
+- The library's start from a `Books` and a `Ledger`, and end at a `Statement` and a `Ledger`. They don't
+  cover files, the clock or the report.
 - They're about one settlement, under the books that it's given. A ledger that's read back isn't
   held to the caps or the exclusion period until it's next settled.
 - They cover the calls that return, so they don't rule out a panic or running out of memory. They
-  rely on Stet's libraries for the calendar, sorting and `UnionFind`.
+  rely on Stet's libraries for the calendar, sorting, `UnionFind` and saving files.
 
 ## What's only tested
 

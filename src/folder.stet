@@ -9,6 +9,14 @@ import ./terms { Terms }
 
 pub data BadFile { name: Text, reason: Text }
 
+pub data NoLedger {}
+
+NoLedger is Shown {
+  fn text(self) -> LogLine {
+    "ledger.json is missing. Restore the file, or run `leads start FOLDER` if these books have never been settled"
+  }
+}
+
 pub data AlreadyStarted {}
 
 AlreadyStarted is Shown {
@@ -51,10 +59,10 @@ pub fn change_ledger<E>(folder: Path, change: fn(edit Ledger) fails E) {
   claim never uses files except [files.read, io.update]
 
   io.update("{folder}/ledger.json", contents => {
-    // Nothing is saved unless there was a ledger.
+    // Taking a lost ledger for an empty one would pay every lead afresh.
     claim if contents is none { fails }
 
-    var ledger = if contents is some(saved) { parse_ledger(saved) } else { Ledger.new() }
+    var ledger = parse_ledger(contents else fail NoLedger {})
     change(edit ledger)
     encode_ledger(ledger).into_bytes()
   })

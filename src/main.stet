@@ -3,7 +3,7 @@ import cli
 import io
 import system
 import time { Date }
-import ./folder { BadFile, change_ledger, read_books, read_ledger, start_ledger }
+import ./folder { BadFile, NoLedger, change_ledger, read_books, read_ledger, start_ledger }
 import ./ledger { Ledger }
 import ./report { report }
 import ./resettle { FutureDay }
@@ -68,6 +68,7 @@ fn main() -> u8 {
     return match e {
       io.Error(error) => io.report(2, "leads: {error}")
       BadFile(file) => io.report(2, "leads: {file.name}: {system.unquoted_line(file.reason)}")
+      NoLedger(missing) => io.report(2, "leads: {missing}")
       FutureDay(future) =>
         io.report(1, "leads: {future.day} is in the future, so it can only be previewed")
       else => io.report(1, "leads: {e}")

@@ -149,12 +149,20 @@ test "whatever fails, a new ledger is saved whole or not at all" with scenarios 
   with_books(() => check_all_or_nothing("start books", reads: ["history books"]))
 }
 
+// Like `with_books`, with an empty ledger too.
+fn with_ledger(scene: fn()) {
+  with_books(() => {
+    expect run_command("start books") == started
+    scene()
+  })
+}
+
 fn settle_january() {
   expect run_command("settle books --on 2026-02-01") == CommandResult { stdout: first_report }
 }
 
 test "each settlement builds on the last, and the history repeats them" with scenarios {
-  with_books(() => {
+  with_ledger(() => {
     settle_january()
     preview = run_command("preview books --on 2026-02-15")
     expect preview.stdout.ends_with("acme         -80.00\nbolt          -2.50\n")
@@ -166,7 +174,7 @@ test "each settlement builds on the last, and the history repeats them" with sce
 }
 
 test "a refused settlement leaves the ledger as it was" with scenarios {
-  with_books(() => {
+  with_ledger(() => {
     settle_january()
     saved = read_file("books/ledger.json")
     expect run_command("settle books --on 2026-01-31")
@@ -183,18 +191,18 @@ test "a refused settlement leaves the ledger as it was" with scenarios {
 
 // A day too many would end some disputes early.
 test "a settlement is dated today unless it's told otherwise, and never tomorrow" with scenarios {
-  with_books(() => {
+  with_ledger(() => {
     today = time.date(Clock.now())
     tomorrow = time.date(Clock.now() + 24h)
     expect run_command("settle books --on {tomorrow}")
       == refusal(1, "{tomorrow} is in the future, so it can only be previewed")
-    expect read_file("books/ledger.json") is none
+    expect saved_ledger() == Ledger.new()
     expect run_command("settle books").stdout.starts_with("Settlement of {today}\n")
   })
 }
 
 test "an earlier date can't take back a payment whose deadline has passed" with scenarios {
-  with_books(() => {
+  with_ledger(() => {
     settle_january()
     saved = read_file("books/ledger.json")
     set_clock(date("2026-03-19").start_of_day() + 1s)
@@ -207,7 +215,7 @@ test "an earlier date can't take back a payment whose deadline has passed" with 
 }
 
 test "a run that's held up past midnight goes by the new day" with scenarios {
-  with_books(() => {
+  with_ledger(() => {
     settle_january()
     set_clock(date("2026-03-19").start_of_day() - 1s)
     set_disk_fault(:slow(2s))
@@ -234,7 +242,7 @@ fn write_books(books: Books) {
 }
 
 fn saved_ledger() -> Ledger {
-  decode_ledger(read_file("books/ledger.json") else return Ledger.new())
+  decode_ledger(read_file("books/ledger.json") else panic("the ledger was started"))
 }
 
 fn keeps_final_payments(before: Ledger, after: Ledger, today: Date) -> Bool {
@@ -264,7 +272,7 @@ fn expect_settles_in_time(edit history: History, edit rng: Rng) {
 }
 
 test "any date is settled, unless it changes what's now past dispute" (seed: Int) with scenarios {
-  with_books(() => {
+  with_ledger(() => {
     var rng = random.new(seed), history = History.new(edit rng)
     for _ in 0..12 {
       for _ in 0..rng.below(16) { history.advance(edit rng) }
@@ -274,8 +282,7 @@ test "any date is settled, unless it changes what's now past dispute" (seed: Int
 }
 
 test "a missing ledger is never taken for an empty one" with scenarios {
-  with_books(() => {
-    expect run_command("start books") == started
+  with_ledger(() => {
     settle_january()
     remove_file("books/ledger.json")
     expect run_command("settle books") == refusal(
@@ -345,7 +352,7 @@ test "a folder that's missing has no history" with scenarios {
 }
 
 test "a settlement whose output is lost is still in the history" with scenarios {
-  with_books(() => {
+  with_ledger(() => {
     process = start_command("settle books --on 2026-02-01")
     process.close_output()
     expect process.wait_for_exit(1m) == 3
@@ -359,11 +366,11 @@ test "two runs at once act as if one ran after the other" with scenarios {
     "settle books --on 2026-02-15",
     "preview books --on 2026-02-15",
   )
-  with_books(() => check_concurrent("settle books --on 2026-02-01", second))
+  with_ledger(() => check_concurrent("settle books --on 2026-02-01", second))
 }
 
 test "whatever fails, a settlement is saved whole or not at all" with scenarios {
-  with_books(() => {
+  with_ledger(() => {
     settle_january()
     check_all_or_nothing("settle books --on 2026-02-15", reads: ["history books"])
   })

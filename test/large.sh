@@ -4,6 +4,7 @@ set -eu
 
 count=${1:-200000}
 mkdir books
+"$PROGRAM" start books > out
 
 # The leads come at even steps through 2025, from 200 partners. Each prospect asks twice in a row,
 # first through an even partner and then through the next odd one.

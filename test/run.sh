@@ -4,6 +4,16 @@ set -eu
 
 cp -R "$(dirname "$0")/../example" books
 
+# Nothing is paid until the ledger is started, and only one of several runs starts it.
+status=0
+"$PROGRAM" settle books 2> refusal || status=$?
+test "$status" = 2
+test ! -e books/ledger.json
+for run in 1 2 3 4; do "$PROGRAM" start books > "start.$run" 2>&1 & done
+wait
+test "$(cat start.* | grep -cx 'Started an empty ledger.')" = 1
+test "$(cat start.* | grep -c 'already')" = 3
+
 # Several runs at once pay for each lead only once between them.
 runs=
 for run in 1 2 3 4; do
