@@ -375,3 +375,89 @@ test "whatever fails, a settlement is saved whole or not at all" with scenarios 
     check_all_or_nothing("settle books --on 2026-02-15", reads: ["history books"])
   })
 }
+
+// Replaces the example's books with these, in which there are no caps and no merges.
+fn write_plain_books(exclusion_days: Str, inquiry_rows: [Str], rejection_rows: Str = "") {
+  write_file(
+    "books/terms.json",
+    `{"exclusion_days": `
+      + exclusion_days
+      + `, "partners": {`
+      + `"acme": {"dispute_days": 45, "prices": {"2026-01-01": 40}}, `
+      + `"bolt": {"dispute_days": 20, "prices": {"2026-01-01": 25}}}}`,
+  )
+  write_file("books/inquiries.csv", "lead,partner,prospect,received\n{inquiry_rows.join("\n")}\n")
+  write_file("books/rejections.csv", "lead,on\n{rejection_rows}")
+  write_file("books/merges.csv", "lead,same_as,on\n")
+}
+
+const spelled_inquiries: [Str] = [
+  "A1,acme,ann@example.com,2026-01-05T09:00:00Z",
+  "B1,bolt,Ann@Example.com,2026-01-08T14:30:00Z",
+  "B2,bolt,ann@example.com ,2026-01-09T10:00:00Z",
+  "A2,acme,003xA,2026-01-12T11:00:00Z",
+  "B3,bolt,003xa,2026-01-13T11:00:00Z",
+  "B4,bolt, 003xA,2026-01-14T11:00:00Z",
+  "A3,acme,ann+web@example.com,2026-01-15T11:00:00Z",
+]
+
+test "a capital in an address, or a space around any key, makes no new prospect" with scenarios {
+  expected = """
+    Settlement of 2026-02-01
+
+    Lead  Partner  Received    Amount  Was  Now
+    A1    acme     2026-01-05  +40.00  new  paid, deadline 2026-03-18
+    B1    bolt     2026-01-08    0.00  new  duplicate of A1
+    B2    bolt     2026-01-09    0.00  new  duplicate of A1
+    A2    acme     2026-01-12  +40.00  new  paid, deadline 2026-03-18
+    B3    bolt     2026-01-13  +25.00  new  paid, deadline 2026-02-21
+    B4    bolt     2026-01-14    0.00  new  duplicate of A2
+    A3    acme     2026-01-15  +40.00  new  paid, deadline 2026-03-18
+
+    Partner  Adjustment
+    acme        +120.00
+    bolt         +25.00
+
+    """
+  with_ledger(() => {
+    write_plain_books("30", spelled_inquiries)
+    expect run_command("settle books --on 2026-02-01") == CommandResult { stdout: expected }
+  })
+}
+
+// As an earlier version saved it, when each spelling of Ann's address was paid.
+const ledger_of_three_spellings =
+  `{"statements":[{"day":"2026-02-01","adjustments":{"acme":40.00,"bolt":50.00},"changes":{`
+    + `"A1":{"partner":"acme","received":"2026-01-05T09:00:00.000Z",`
+    + `"now":{"verdict":"payable","payment":{"amount":40.00,"deadline":"2026-03-18"}}},`
+    + `"B1":{"partner":"bolt","received":"2026-01-08T14:30:00.000Z",`
+    + `"now":{"verdict":"payable","payment":{"amount":25.00,"deadline":"2026-02-21"}}},`
+    + `"B2":{"partner":"bolt","received":"2026-01-09T10:00:00.000Z",`
+    + `"now":{"verdict":"payable","payment":{"amount":25.00,"deadline":"2026-02-21"}}}}}]}`
+
+test "spellings that were paid separately are resettled as after a merge" with scenarios {
+  expected = """
+    Settlement of 2026-02-15
+
+    Lead  Partner  Received    Amount  Was                        Now
+    B1    bolt     2026-01-08  -25.00  paid, deadline 2026-02-21  duplicate of A1
+    B2    bolt     2026-01-09  -25.00  paid, deadline 2026-02-21  duplicate of A1
+
+    Partner  Adjustment
+    acme           0.00
+    bolt         -50.00
+
+    """
+  with_books(() => {
+    write_plain_books("30", spelled_inquiries[..3])
+    write_file("books/ledger.json", ledger_of_three_spellings)
+    expect run_command("start books") == already_started
+    expect run_command("preview books --on 2026-02-15") == CommandResult { stdout: expected }
+
+    // Once bolt's payments are past dispute, it's acme's that goes, and after that none.
+    expect run_command("preview books --on 2026-02-22").stdout
+      .ends_with("acme         -40.00\nbolt           0.00\n")
+    expect run_command("preview books --on 2026-03-19").stdout
+      .ends_with("acme           0.00\nbolt           0.00\n")
+  })
+}
