@@ -11,6 +11,14 @@ pub spec fn is_rejected(books: Books, id: LeadId, day: Date) -> Bool {
   any rejection in books.rejections { rejection.lead == id and rejection.on <= day }
 }
 
+const blanks = ascii_set(" \t")
+
+// Spaces and tabs around a key don't count, and nor does the case of A to Z if it has an @.
+pub spec fn is_same_key(a: Str, b: Str) -> Bool {
+  (one, other) = (a.trim_chars(blanks), b.trim_chars(blanks))
+  one == other or (one.has('@') and one.lower_ascii() == other.lower_ascii())
+}
+
 // Whether a chain of equal keys and merges joins two leads. That's so just if there's no way to
 // number the prospects that tells them apart.
 pub spec fn is_same_prospect(books: Books, a: LeadId, b: LeadId, day: Date) -> Bool {
@@ -24,7 +32,7 @@ pub spec fn is_numbering(books: Books, numbers: [Size], day: Date) -> Bool {
   numbers.size == books.inquiries.size
     and every i, a in books.inquiries {
       every j, b in books.inquiries {
-        if a.prospect == b.prospect { numbers[i] == numbers[j] }
+        if is_same_key(a.prospect, b.prospect) { numbers[i] == numbers[j] }
       }
     }
     and every merge in books.merges {

@@ -65,7 +65,25 @@ fn remove_any<T: Owned>(edit items: List<T>, edit rng: Rng) {
 
 fn any_period(edit rng: Rng) -> Int { pick([1, 2, 5, 10, 10, 30], edit rng) }
 
-fn any_prospect(edit rng: Rng) -> ProspectKey { "prospect {rng.below(8)}" }
+// These are all different people, however alike their keys look.
+const prospects: List<ProspectKey> = [
+  "ann@example.com", "a.nn@example.com", "zoé@example.com", "zoÉ@example.com",
+  "003xA", "003xa", "003 xA", "003xA\n",
+]
+
+const paddings: List<Text> = ["", "", "", " ", "\t", " \t "]
+
+fn any_prospect(edit rng: Rng) -> ProspectKey { respelled(pick(prospects, edit rng), edit rng) }
+
+// Another way to write the same prospect's key.
+fn respelled(key: ProspectKey, edit rng: Rng) -> ProspectKey {
+  var text = pick(paddings, edit rng)
+  for letter in key.chars {
+    text.push_char(if key.has('@') and rng.chance(0.1) { letter.upper_ascii() } else { letter })
+  }
+
+  text + pick(paddings, edit rng)
+}
 
 // What's in the books may have been reported late, or be dated ahead.
 fn History.nearby_day(self, edit rng: Rng) -> Date { days_after(@today, rng.between(-14, 5)) }
@@ -78,7 +96,7 @@ fn History.add_inquiry(edit self, edit rng: Rng) {
     1 => edge = day.with_day(1).start_of_day()
     2..=3 => if rng.choice(@books.inquiries) is some(other) {
       // The prospect asks again at the same time, or a period before or after.
-      prospect = other.prospect
+      prospect = respelled(other.prospect, edit rng)
       edge = other.received + 24h * @books.terms.exclusion_days * rng.between(-1, 1)
     }
     else => {}

@@ -29,10 +29,17 @@ data Row {
   offer: Payment,
 }
 
+fn person_with(key: Str) -> Text {
+  var letters = key.char_list()
+  while letters[0] is ' ' | '\t' { _ = letters.remove(0) }
+  while letters[letters.size - 1] is ' ' | '\t' { _ = letters.pop() }
+  letters.map(letter => "{if letters.has('@') { letter.upper_ascii() } else { letter }}").join("")
+}
+
 // Names each lead's prospect, by renaming all of one prospect's leads at each merge.
 fn people_on(books: Books, day: Date) -> Map<LeadId, Text> {
   var people = Map<LeadId, Text>()
-  for inquiry in books.inquiries { people[inquiry.lead] = inquiry.prospect }
+  for inquiry in books.inquiries { people[inquiry.lead] = person_with(inquiry.prospect) }
   for merge in books.merges.filter(merge => merge.on <= day) {
     (kept, dropped) = (copy people[merge.lead], copy people[merge.same_as])
     for _, edit person in people {
