@@ -3,16 +3,13 @@
 ## Open questions
 SPEC.md is silent on these. Each has the answer that the program gives today.
 
-- **Are `Ann@example.com` and `ann@example.com` one prospect?** No, and nor is one with a stray
-  space, so each is paid until they're merged. Prospects, leads and partners are compared exactly as
-  they're written, since a key needn't be an address. Keys could be trimmed and lowercased instead.
 - **Does a change to `exclusion_days` apply to past inquiries?** Yes, to the whole history. So
   shortening it pays old duplicates, however old, and lengthening it takes back open payments. It
   could hold from a date, as prices do.
 
 ## Rules that must always hold
-1. We never pay twice for one prospect within an exclusion period, unless both payments are already
-   past dispute.
+1. We never pay twice for one prospect within an exclusion period, however its address is
+   capitalized, unless both payments are already past dispute.
 2. A payment past its dispute deadline is never taken back or changed.
 3. No partner is paid for more leads in a month than that month's cap.
 4. No partner goes unpaid without cause: an unpaid lead was rejected, is a duplicate, or found its

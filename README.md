@@ -46,6 +46,12 @@ never been settled. It refuses if there's a ledger.json already, even a damaged 
 | merges.csv | `lead,same_as,on`, naming two leads from one prospect |
 | ledger.json | Every statement so far. `start` creates it, and `settle` adds to it. Without it, `settle` refuses, and `preview` shows a first settlement. If it's lost, restore it, since a new one would pay every lead afresh |
 
+When prospect keys are compared, spaces and tabs at either end are ignored. In a key that has an `@`, the
+letters A to Z also equal a to z. Other keys keep their case, so `003xA` and `003xa` are two people.
+**Any other difference needs a merge,** including dots, plus tags and the capitals of other alphabets.
+Spellings that an older ledger paid separately are resettled as after a merge. Lead and partner ids are
+compared exactly.
+
 To erase an address, give all of that prospect's rows one new key of their own, such as `erased-17`.
 If you miss a row, its duplicate can become payable, and if you reuse a key, two prospects become one.
 
@@ -80,8 +86,8 @@ To settle as of an earlier day, pass the real date too, as in `settle(edit ledge
 Of `settle`, for any books, ledger and day, and of the ledger that a `preview` would leave.
 src/rules.stet states the rules, and src/facts.stet says what the books mean.
 - A prospect is paid for twice within an exclusion period only if both payments were already past
-  dispute. A prospect is all the leads that equal keys and merges join, and a period is
-  `exclusion_days` times 24 hours.
+  dispute. A prospect is all the leads that equal keys and merges join, with keys compared as above. A
+  period is `exclusion_days` times 24 hours.
 - A payment past its deadline stays as it is. If `settle` is told today's date, that's so of every
   payment that's past its deadline today, whichever day is settled.
 - No partner is paid for more leads in a month than the cap that's in force for that month.

@@ -9,8 +9,17 @@ import ./facts
 import ./lead { Lead, LeadId, PartnerMonth, Payment, is_in_order }
 import ./terms { PartnerId, Terms }
 
-// Whatever the company knows a prospect by. It's compared exactly as it's written.
+// Whatever the company knows a prospect by, as it was written.
 pub type ProspectKey = Text where not it.is_blank(), "can't be blank"
+
+const blanks = ascii_set(" \t")
+
+// The spelling by which a key is compared. Only an address loses its capitals, since the customer
+// ids 003xA and 003xa are two people.
+fn normal_key(key: Str) -> Text {
+  trimmed = key.trim_chars(blanks)
+  if trimmed.has('@') { trimmed.lower_ascii() } else { trimmed }
+}
 
 // A time outside this range has no Date.
 pub type Arrival = Moment
@@ -202,19 +211,22 @@ fn Books.prospect_numbers(self, positions: Map<LeadId, Size>, day: Date) -> List
   var prospects = UnionFind.new(), first_with_key = Map<Text, Size>()
   for at, inquiry in @inquiries {
     invariant @joins_only_one_prospect(prospects, day)
-    invariant every key, i in first_with_key { i < at and @inquiries[i].prospect == key }
+    invariant every key, i in first_with_key {
+      i < at and normal_key(@inquiries[i].prospect) == key
+    }
+
     invariant every i in 0..at {
-      first_with_key.get(@inquiries[i].prospect) is some(first)
+      first_with_key.get(normal_key(@inquiries[i].prospect)) is some(first)
         and prospects.smallest_in_set(i) == prospects.smallest_in_set(first)
     }
 
-    _ = prospects.union(at, first_with_key.get_or_insert(inquiry.prospect, at))
+    _ = prospects.union(at, first_with_key.get_or_insert(normal_key(inquiry.prospect), at))
   }
 
   for at, merge in @merges {
     invariant @joins_only_one_prospect(prospects, day)
     invariant every i, inquiry in @inquiries {
-      first_with_key.get(inquiry.prospect) is some(first)
+      first_with_key.get(normal_key(inquiry.prospect)) is some(first)
         and prospects.smallest_in_set(i) == prospects.smallest_in_set(first)
     }
 

@@ -39,6 +39,32 @@ test "a merge counts from its date, and joins all the leads of both prospects" {
   expect books.unpaid_leads("2026-02-10").map(lead => lead.prospect) == [0, 0, 0]
 }
 
+fn are_one_prospect(a: ProspectKey, b: ProspectKey) -> Bool {
+  var books = sample_books()
+  (books.inquiries[0].prospect, books.inquiries[1].prospect) = (a, b)
+  leads = books.unpaid_leads("2026-02-01")
+  leads[0].prospect == leads[1].prospect
+}
+
+test "keys are compared without the spaces and tabs around them, and addresses without case" {
+  expect are_one_prospect(" \t003xA\t ", "003xA")
+  expect are_one_prospect("\tAZ@EXAMPLE.COM", "az@example.com ")
+  expect are_one_prospect("ZOé@example.com", "zoé@example.com")
+}
+
+test "any other difference between keys needs a merge" {
+  (a, b) = each(
+    ("003xA", "003xa"),
+    ("003 xA", "003xA"),
+    ("003xA\n", "003xA"),
+    ("003xA\u{a0}", "003xA"),
+    ("a.nn@example.com", "ann@example.com"),
+    ("ann+web@example.com", "ann@example.com"),
+    ("zoÉ@example.com", "zoé@example.com"),
+  )
+  expect not are_one_prospect(a, b)
+}
+
 fn leads_with(extra: Inquiry) -> List<Lead> {
   var books = sample_books()
   books.inquiries.push(extra)
