@@ -1,15 +1,11 @@
 # Notes
 
 ## Open questions
-SPEC.md is silent on these. Each has the answer that the program gives today.
-
-- **Does a change to `exclusion_days` apply to past inquiries?** Yes, to the whole history. So
-  shortening it pays old duplicates, however old, and lengthening it takes back open payments. It
-  could hold from a date, as prices do.
+None.
 
 ## Rules that must always hold
-1. We never pay twice for one prospect within an exclusion period, however its address is
-   capitalized, unless both payments are already past dispute.
+1. We never pay twice for one prospect within an exclusion period, however its address is capitalized
+   and however the period's length changes, unless both payments are already past dispute.
 2. A payment past its dispute deadline is never taken back or changed.
 3. No partner is paid for more leads in a month than that month's cap.
 4. No partner goes unpaid without cause: an unpaid lead was rejected, is a duplicate, or found its
@@ -18,11 +14,17 @@ SPEC.md is silent on these. Each has the answer that the program gives today.
 6. A partner's adjustments add up to exactly the payments that stand, so settling again with nothing
    new moves no money.
 7. Only `start` creates a ledger, and it never replaces one.
+8. Adding a later entry to the exclusion schedule never changes the standing of a lead that came before
+   its date.
 
 ## Other rules
 - Days and months end in UTC.
-- The exclusion period is the same for all partners. It runs for whole days of 24 hours from the
-  first inquiry's time, and a duplicate doesn't lengthen it.
+- The exclusion period is the same for all partners. A lead's period has the length in force on the day
+  it came, in whole days of 24 hours from its time, and a duplicate doesn't lengthen it. Two leads of a
+  prospect share a period if the later came less than the earlier one's length after it. That goes for
+  payments past dispute too.
+- A payment that a new entry in the exclusion schedule brings about is like any other. Once it's past
+  dispute, it shuts out every lead that shares a period with it, even one from before the entry's date.
 - A first inquiry that's over its partner's cap still makes later ones duplicates, so the prospect
   earns nothing in that period.
 - A payment past dispute keeps its place under the cap and shuts out duplicates, even once its lead is
@@ -51,8 +53,8 @@ SPEC.md is silent on these. Each has the answer that the program gives today.
 - An inquiry that's been settled has to stay in the books, with the same partner and time. To correct
   one, reject it and add another. Its prospect may be edited, and the ledger doesn't record that.
 - The whole settlement is refused for a repeated lead id, a review of an unknown lead, an inquiry
-  with no contract or no price (even a rejected one), a deadline after the year 9999, or an adjustment
-  too large to count.
+  that has come with no contract, no price or no exclusion period (even a rejected one), a deadline
+  after the year 9999, or an adjustment too large to count. An empty schedule gives no lead a period.
 - A settlement can't be dated before the last one, or after today. One that's dated before today is
   refused if it would change a payment whose deadline has passed since. Dating it today then works.
 - A second settlement on one day is only recorded if it changes something.
