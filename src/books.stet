@@ -96,6 +96,7 @@ internal fn Books.leads_on(self, day: Date, paid: fn(LeadId) -> Payment?) -> Lis
     leads.push(Lead {
       id: inquiry.lead,
       received: inquiry.received,
+      period: 24h * @terms.exclusion_days,
       prospect: prospects[at],
       counts_toward: PartnerMonth {
         partner: inquiry.partner,
@@ -130,6 +131,7 @@ internal spec fn Books.agrees_with(self, leads: [Lead], day: Date) -> Bool {
 internal spec fn Books.describes(self, lead: Lead, day: Date) -> Bool {
   partner = lead.counts_toward.partner
   facts.has_inquiry(self, lead.id, partner, lead.received, day)
+    and lead.period == 24h * @terms.exclusion_days
     and lead.counts_toward.month == facts.month_of(lead.received)
     and lead.is_rejected == facts.is_rejected(self, lead.id, day)
     and lead.offer == facts.new_payment(self, partner, lead.received, day)

@@ -12,7 +12,7 @@ pub spec fn holds_period(lead: Lead, screening: Screening, day: Date) -> Bool {
 }
 
 // Returns a screening for each lead. A duplicate doesn't start a period or lengthen one.
-pub fn screen(leads: [Lead], period: Duration, day: Date) -> List<Screening> {
+pub fn screen(leads: [Lead], day: Date) -> List<Screening> {
   proved require is_in_order(leads)
 
   claim result.size == leads.size
@@ -23,32 +23,38 @@ pub fn screen(leads: [Lead], period: Duration, day: Date) -> List<Screening> {
     every i in 0..j {
       if holds_period(leads[i], result[i], day)
           and holds_period(leads[j], result[j], day)
-          and share_period(leads[i], leads[j], period) {
+          and share_period(leads[i], leads[j]) {
         leads[i].is_final(day) and leads[j].is_final(day)
       }
     }
   }
 
-  claim every i in 0..leads.size { is_justified(leads, result, i, period, day) }
+  claim every i in 0..leads.size { is_justified(leads, result, i, day) }
 
   next_final = find_next_finals(leads, day)
-  var screenings = List<Screening>(), last_holder = Map<Size, Size>()
+
+  // Each prospect's holders, in order. The latest isn't enough, since an earlier one may have a
+  // longer period.
+  var screenings = List<Screening>(), holders = Map<Size, List<Size>>()
   for at, lead in leads {
     invariant screenings.size == at
-    invariant every prospect, i in last_holder {
-      i < at and leads[i].prospect == prospect and holds_period(leads[i], screenings[i], day)
+    invariant every prospect, held in holders {
+      every i in held {
+        i < at and leads[i].prospect == prospect and holds_period(leads[i], screenings[i], day)
+      }
     }
 
     invariant every i in 0..at {
-      if holds_period(leads[i], screenings[i], day) {
-        last_holder.get(leads[i].prospect) is some(last) and i <= last
+      if holds_period(leads[i], screenings[i], day)
+          and leads[at - 1].received - leads[i].received < leads[i].period {
+        holders.get(leads[i].prospect) is some(held) and held.has(i)
       }
     }
 
     invariant every j in 0..at {
       every i in 0..j {
         if screenings[j] is :first and holds_period(leads[i], screenings[i], day) {
-          not share_period(leads[i], leads[j], period)
+          not share_period(leads[i], leads[j])
         }
       }
     }
@@ -56,43 +62,45 @@ pub fn screen(leads: [Lead], period: Duration, day: Date) -> List<Screening> {
     invariant every i in 0..at {
       every j in i + 1..leads.size {
         if screenings[i] is :first and not leads[i].is_final(day) and leads[j].is_final(day) {
-          not share_period(leads[i], leads[j], period)
+          not share_period(leads[i], leads[j])
         }
       }
     }
 
+    edit held = holders.get_or_insert(lead.prospect, [])
+    drop_ended(edit held, leads, lead.received)
     screening: Screening = if lead.is_rejected {
       :rejected
-    } else if last_holder.get(lead.prospect) is some(earlier)
-        and lead.received - leads[earlier].received < period {
+    } else if held.last() is some(earlier) {
       :duplicate(earlier)
     } else if not lead.is_final(day)
         and next_final[at] is some(later)
-        and leads[later].received - lead.received < period {
+        and leads[later].received - lead.received < lead.period {
       :duplicate(later)
     } else {
       :first
     }
 
-    if screening is :first or lead.is_final(day) { last_holder[lead.prospect] = at }
+    if screening is :first or lead.is_final(day) { held.push(at) }
     screenings.push(screening)
   }
 
   screenings
 }
 
+// Drops holders from the end, until the last is one whose period is still running at `now`.
+fn drop_ended(edit held: List<Size>, leads: [Lead], now: Moment) {
+  while held.last() is some(last) and now - leads[last].received >= leads[last].period {
+    _ = held.pop()
+  }
+}
+
 // A duplicate shares a period with the lead that it names, which came first or is final.
-pub spec fn is_justified(
-  leads: [Lead],
-  screenings: [Screening],
-  at: Int,
-  period: Duration,
-  day: Date,
-) -> Bool {
+pub spec fn is_justified(leads: [Lead], screenings: [Screening], at: Int, day: Date) -> Bool {
   if 0 <= at < screenings.size <= leads.size and screenings[at] is :duplicate(other) {
     other < leads.size
       and other != at
-      and share_period(leads[at], leads[other], period)
+      and share_period(leads[at], leads[other])
       and (leads[other].is_final(day) or (other < at and screenings[other] is :first))
   } else {
     true

@@ -1,6 +1,6 @@
 import ./samples { final, lead_on, paid, rejected, today }
 
-fn screened(leads: [Lead]) -> List<Screening> { screen(leads, 24h * 30, today) }
+fn screened(leads: [Lead]) -> List<Screening> { screen(leads, today) }
 
 expect screened([]) == []
 
@@ -32,4 +32,19 @@ test "a final payment shuts out leads on both sides, even once it's rejected" {
 test "of two final payments in a period, the later is a duplicate that still shuts out others" {
   expect screened([final(lead_on(0)), final(lead_on(20)), lead_on(40)])
     == [:first, :duplicate(0), :duplicate(1)]
+}
+
+fn lasting(days: Int, lead: Lead) -> Lead { Lead { ..lead, period: 24h * days } }
+
+test "the earlier lead's length decides whether two share a period" {
+  expect screened([lead_on(0), lasting(7, lead_on(29))]) == [:first, :duplicate(0)]
+  expect screened([lasting(7, lead_on(0)), lead_on(7)]) == [:first, :first]
+  expect screened([lead_on(0), final(lasting(7, lead_on(29)))]) == [:duplicate(1), :first]
+  expect screened([lasting(7, lead_on(0)), final(lead_on(7))]) == [:first, :first]
+}
+
+test "a long period still holds after a shorter one inside it has ended" {
+  short = final(lasting(7, lead_on(10)))
+  expect screened([final(lead_on(0)), short, lead_on(16), lead_on(17), lead_on(30)])
+    == [:first, :duplicate(0), :duplicate(1), :duplicate(0), :first]
 }

@@ -14,9 +14,12 @@ pub fn Payment.is_past_dispute(self, day: Date) -> Bool { @deadline < day }
 // What a cap applies to.
 pub data PartnerMonth { partner: PartnerId, month: YearMonth }
 
+internal type Period = Duration where it > 0s
+
 internal data Lead {
   id: LeadId,
   received: Moment,
+  period: Period,  // How long after it came it can shut out other leads.
   prospect: Size,  // Leads that have been merged have the same number.
   counts_toward: PartnerMonth,
   is_rejected: Bool = false,
@@ -38,7 +41,9 @@ internal spec fn is_in_order(leads: [Lead]) -> Bool {
   }
 }
 
-// Whether two leads are from one prospect, and less than an exclusion period apart.
-internal spec fn share_period(a: Lead, b: Lead, period: Duration) -> Bool {
-  a.prospect == b.prospect and a.received - b.received < period and b.received - a.received < period
+// Whether two leads are from one prospect, and the later came within the earlier one's period.
+internal spec fn share_period(a: Lead, b: Lead) -> Bool {
+  a.prospect == b.prospect
+    and b.received - a.received < a.period
+    and a.received - b.received < b.period
 }

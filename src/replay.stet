@@ -12,7 +12,7 @@ pub type Verdict = payable | rejected | duplicate(of: LeadId) | over_cap
 pub data Standing { verdict: Verdict, payment: Payment? = none }
 
 // Returns each lead's standing on `day`. Fails with CapTooLow.
-internal fn replay(leads: [Lead], period: Duration, caps: Caps, day: Date) -> List<Standing> {
+internal fn replay(leads: [Lead], caps: Caps, day: Date) -> List<Standing> {
   proved require is_in_order(leads)
 
   claim succeeds == every month, cap in caps { final_count(leads, month, day) <= cap }
@@ -24,7 +24,7 @@ internal fn replay(leads: [Lead], period: Duration, caps: Caps, day: Date) -> Li
       every i in 0..j {
         if result[i].payment is not none
             and result[j].payment is not none
-            and share_period(leads[i], leads[j], period) {
+            and share_period(leads[i], leads[j]) {
           leads[i].is_final(day) and leads[j].is_final(day)
         }
       }
@@ -68,7 +68,7 @@ internal fn replay(leads: [Lead], period: Duration, caps: Caps, day: Date) -> Li
       every i in 0..j {
         if (result[i].verdict is :payable | :over_cap or leads[i].is_final(day))
             and (result[j].verdict is :payable | :over_cap or leads[j].is_final(day))
-            and share_period(leads[i], leads[j], period) {
+            and share_period(leads[i], leads[j]) {
           leads[i].is_final(day) and leads[j].is_final(day)
         }
       }
@@ -87,7 +87,7 @@ internal fn replay(leads: [Lead], period: Duration, caps: Caps, day: Date) -> Li
         :duplicate(id) => any k, other in leads {
           k != i
             and other.id == id
-            and share_period(lead, other, period)
+            and share_period(lead, other)
             and (other.is_final(day) or (k < i and result[k].verdict is :payable | :over_cap))
         }
         :over_cap => caps.get(lead.counts_toward) is some(cap)
@@ -109,7 +109,7 @@ internal fn replay(leads: [Lead], period: Duration, caps: Caps, day: Date) -> Li
     }
   }
 
-  screenings = screen(leads, period, day)
+  screenings = screen(leads, day)
   is_paid = fill_caps(leads, screenings, caps, day)
   var standings = List<Standing>()
   for at, lead in leads {

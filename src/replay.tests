@@ -7,7 +7,7 @@ fn replayed(leads: [Lead]) -> List<Standing> {
     (PartnerMonth { partner: "acme", month }, 1),
     (PartnerMonth { partner: "bolt", month }, 1),
   ])
-  replay(leads, 24h * 30, caps, today)
+  replay(leads, caps, today)
 }
 
 fn verdicts(leads: [Lead]) -> List<Verdict> { replayed(leads).map(standing => standing.verdict) }

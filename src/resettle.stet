@@ -118,9 +118,9 @@ pub fn preview(ledger: Ledger, books: Books, day: Date) -> Statement
   leads = books.leads_on(day, id => ledger.payment_for(id))
   proof settled_leads_agree(books, ledger.entries, leads, day)
   check_settled_leads(ledger, leads)
-  (period, caps) = (24h * books.terms.exclusion_days, books.caps_for(leads))
+  caps = books.caps_for(leads)
   proof refusals_agree(books, ledger.entries, leads, caps, day)
-  standings = replay(leads, period, caps, day)
+  standings = replay(leads, caps, day)
   changes = find_changes(ledger, leads, standings)
   prove every after: Entries {
     if leads_to(ledger.entries, changes, after) {
@@ -128,16 +128,7 @@ pub fn preview(ledger: Ledger, books: Books, day: Date) -> Statement
     }
   } by {
     prove has_entries_for(after, leads, standings)
-    replay_keeps_rules(Run {
-      books,
-      day,
-      before: ledger.entries,
-      leads,
-      period,
-      caps,
-      standings,
-      after,
-    })
+    replay_keeps_rules(Run { books, day, before: ledger.entries, leads, caps, standings, after })
   }
 
   prove rules.calls_for(books, ledger.entries, changes, day)

@@ -12,12 +12,13 @@ pub fn month(text: Str) -> YearMonth { YearMonth.parse(text) else panic("a test 
 // The day on which the tests of single rules settle.
 pub const today = Date { year: 2026, month: 6, day: 1 }
 
-// An unpaid lead, which came this many days into 2026.
+// An unpaid lead, which came this many days into 2026, and has a period of 30 days.
 pub fn lead_on(day: Int, prospect: Size = 0, partner: PartnerId = "acme") -> Lead {
   received = date("2026-01-01").start_of_day() + 24h * day
   Lead {
     id: "{partner}-{prospect}-{day}",
     received,
+    period: 24h * 30,
     prospect,
     counts_toward: PartnerMonth { partner, month: time.date(received).year_month() },
     offer: Payment { amount: 40, deadline: date("2026-07-01") },

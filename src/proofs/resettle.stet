@@ -37,7 +37,6 @@ spec data Run {
   day: Date,
   before: Entries,
   leads: [Lead],
-  period: Duration,
   caps: Caps,
   standings: [Standing],
   after: Entries,
@@ -49,14 +48,13 @@ spec fn Run.is_faithful(self) -> Bool {
     and @books.agrees_with(@leads, @day)
     and has_leads_for(@before, @leads)
     and every lead in @leads { lead.paid == @before.get(lead.id)?.standing.payment }
-    and @period == 24h * @books.terms.exclusion_days
     and @books.agrees_with_caps(@caps, @leads)
     and has_entries_for(@after, @leads, @standings)
 }
 
 proof fn replay_keeps_rules(run: Run) {
   require run.is_faithful()
-  require replay(run.leads, run.period, run.caps, run.day) returns found and found == run.standings
+  require replay(run.leads, run.caps, run.day) returns found and found == run.standings
 
   claim rules.all_hold(run.books, run.before, run.after, run.day)
 
@@ -78,14 +76,14 @@ proof fn terms_agree(run: Run) {
   claim every i, a in run.leads {
     every j, b in run.leads {
       rules.are_in_one_period(run.books, run.after, a.id, b.id, run.day)
-        == (i != j and share_period(a, b, run.period))
+        == (i != j and share_period(a, b))
     }
   }
 }
 
 proof fn pays_once(run: Run) {
   require run.is_faithful()
-  require replay(run.leads, run.period, run.caps, run.day) returns found and found == run.standings
+  require replay(run.leads, run.caps, run.day) returns found and found == run.standings
 
   claim rules.pays_once_per_period(run.books, run.before, run.after, run.day)
 
@@ -94,7 +92,7 @@ proof fn pays_once(run: Run) {
 
 proof fn keeps_caps(run: Run) {
   require run.is_faithful()
-  require replay(run.leads, run.period, run.caps, run.day) returns found and found == run.standings
+  require replay(run.leads, run.caps, run.day) returns found and found == run.standings
 
   claim rules.keeps_caps(run.books, run.after)
 
@@ -113,7 +111,7 @@ proof fn keeps_caps(run: Run) {
 
 proof fn gives_true_verdicts(run: Run) {
   require run.is_faithful()
-  require replay(run.leads, run.period, run.caps, run.day) returns found and found == run.standings
+  require replay(run.leads, run.caps, run.day) returns found and found == run.standings
 
   claim rules.has_true_verdicts(run.books, run.before, run.after, run.day)
 
@@ -128,7 +126,7 @@ proof fn gives_true_verdicts(run: Run) {
 
 proof fn takes_leads_in_order(run: Run) {
   require run.is_faithful()
-  require replay(run.leads, run.period, run.caps, run.day) returns found and found == run.standings
+  require replay(run.leads, run.caps, run.day) returns found and found == run.standings
 
   claim rules.counts_only_first_leads(run.books, run.before, run.after, run.day)
   claim rules.fills_caps_in_order(run.before, run.after, run.day)
