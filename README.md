@@ -46,6 +46,15 @@ never been settled. It refuses if there's a ledger.json already, even a damaged 
 | merges.csv | `lead,same_as,on`, naming two leads from one prospect |
 | ledger.json | Every statement so far. `start` creates it, and `settle` adds to it. Without it, `settle` refuses, and `preview` shows a first settlement. If it's lost, restore it, since a new one would pay every lead afresh |
 
+`exclusion_days` is a number or a schedule, and each length is at least 1.
+- **To change the period from now on, use a schedule,** such as `{"2026-01-01": 30, "2026-02-01": 7}`.
+  Each entry holds from its date until the next, and a lead's period has the length in force on the day
+  it came. Keep the old length as the first entry, dated on or before your first inquiry, since a lead
+  from before that date refuses the settlement.
+- **A plain number holds for all time.** Use it while the period has never changed, and edit it only if
+  it was wrong all along. That corrects the whole history, so a smaller one pays old duplicates, however
+  old, and a larger one takes back open payments.
+
 When prospect keys are compared, spaces and tabs at either end are ignored. In a key that has an `@`, the
 letters A to Z also equal a to z. Other keys keep their case, so `003xA` and `003xa` are two people.
 **Any other difference needs a merge,** including dots, plus tags and the capitals of other alphabets.
@@ -79,6 +88,7 @@ pub fn reject(edit books: Books, edit ledger: Ledger, lead: Str, today: Date) {
 
 Start with `Ledger.new()`, and keep it with `saving.encode_ledger` and `saving.decode_ledger`.
 To settle as of an earlier day, pass the real date too, as in `settle(edit ledger, books, day, today)`.
+In `Terms`, `exclusion_days` is `:always(30)`, or `:schedule(lengths)` with a Map from dates to days.
 `resettle.preview` changes nothing, and `report.report` writes a statement as above.
 
 ## What's proved
@@ -86,8 +96,9 @@ To settle as of an earlier day, pass the real date too, as in `settle(edit ledge
 Of `settle`, for any books, ledger and day, and of the ledger that a `preview` would leave.
 src/rules.stet states the rules, and src/facts.stet says what the books mean.
 - A prospect is paid for twice within an exclusion period only if both payments were already past
-  dispute. A prospect is all the leads that equal keys and merges join, with keys compared as above. A
-  period is `exclusion_days` times 24 hours.
+  dispute. A prospect is all the leads that equal keys and merges join, with keys compared as above. Two
+  leads share a period if the later came less than the earlier one's length after it, in days of 24
+  hours.
 - A payment past its deadline stays as it is. If `settle` is told today's date, that's so of every
   payment that's past its deadline today, whichever day is settled.
 - No partner is paid for more leads in a month than the cap that's in force for that month.

@@ -6,7 +6,7 @@ import graph { UnionFind }
 import time { Date }
 import ./caps { Caps }
 import ./facts
-import ./lead { Lead, LeadId, PartnerMonth, Payment, is_in_order }
+import ./lead { Lead, LeadId, PartnerMonth, Payment, Period, is_in_order }
 import ./terms { PartnerId, Terms }
 
 // Whatever the company knows a prospect by, as it was written.
@@ -48,6 +48,7 @@ pub type BooksError =
   | unknown_lead(LeadId)
   | unknown_partner(LeadId, PartnerId)
   | no_price(LeadId, PartnerId)
+  | no_period(LeadId)
   | deadline_too_late(PartnerId)
 
 BooksError is Shown {
@@ -57,6 +58,7 @@ BooksError is Shown {
       :unknown_lead(id) => "lead {id} is rejected or merged, but has no inquiry"
       :unknown_partner(id, partner) => "lead {id} is from partner {partner}, which has no contract"
       :no_price(id, partner) => "lead {id} came before partner {partner} had a price"
+      :no_period(id) => "lead {id} came before exclusion_days had a length"
       :deadline_too_late(partner) => "partner {partner} would have a deadline after the year 9999"
     }
   }
@@ -88,6 +90,7 @@ internal fn Books.leads_on(self, day: Date, paid: fn(LeadId) -> Payment?) -> Lis
     invariant every done in @inquiries[..at] {
       if facts.has_come(done, day) {
         facts.new_payment(self, done.partner, done.received, day) is not none
+          and facts.period_days(self, done.received) is not none
           and any lead in leads { lead.id == done.lead }
       }
     }
@@ -96,7 +99,6 @@ internal fn Books.leads_on(self, day: Date, paid: fn(LeadId) -> Payment?) -> Lis
     leads.push(Lead {
       id: inquiry.lead,
       received: inquiry.received,
-      period: 24h * @terms.exclusion_days,
       prospect: prospects[at],
       counts_toward: PartnerMonth {
         partner: inquiry.partner,
@@ -105,6 +107,7 @@ internal fn Books.leads_on(self, day: Date, paid: fn(LeadId) -> Payment?) -> Lis
       is_rejected: is_rejected[at],
       paid: paid(inquiry.lead),
       offer: @offer_for(inquiry, day),
+      period: @period_for(inquiry),
     })
   }
 
@@ -131,7 +134,8 @@ internal spec fn Books.agrees_with(self, leads: [Lead], day: Date) -> Bool {
 internal spec fn Books.describes(self, lead: Lead, day: Date) -> Bool {
   partner = lead.counts_toward.partner
   facts.has_inquiry(self, lead.id, partner, lead.received, day)
-    and lead.period == 24h * @terms.exclusion_days
+    and facts.period_days(self, lead.received) is some(days)
+    and lead.period == 24h * days
     and lead.counts_toward.month == facts.month_of(lead.received)
     and lead.is_rejected == facts.is_rejected(self, lead.id, day)
     and lead.offer == facts.new_payment(self, partner, lead.received, day)
@@ -289,4 +293,10 @@ fn Books.offer_for(self, inquiry: Inquiry, day: Date) -> Payment {
   deadline =
     day.plus_days(contract.dispute_days) else fail BooksError.deadline_too_late(inquiry.partner)
   Payment { amount, deadline }
+}
+
+fn Books.period_for(self, inquiry: Inquiry) -> Period {
+  days = @terms.exclusion_days.days_on(time.date(inquiry.received))
+    else fail BooksError.no_period(inquiry.lead)
+  24h * days
 }

@@ -1,9 +1,9 @@
 // What the books say on a given day, in the plainest terms. Only claims use these. They share just
-// `price_on` and `cap_in` with what prepares a settlement, and those have claims of their own.
+// `price_on`, `cap_in` and `days_on` with the code, and those have claims of their own.
 import time { Date, YearMonth }
 import ./books { Books, Inquiry }
 import ./lead { LeadId, Payment }
-import ./terms { Count, PartnerId }
+import ./terms { Count, ExclusionDays, PartnerId }
 
 pub spec fn has_come(inquiry: Inquiry, day: Date) -> Bool { time.date(inquiry.received) <= day }
 
@@ -65,6 +65,11 @@ pub spec fn cap_for(books: Books, partner: PartnerId, month: YearMonth) -> Count
   (try books.terms.partners.get(partner)).cap_in(month)
 }
 
+// The length of the period of an inquiry that came at this time, or none if the terms don't say.
+pub spec fn period_days(books: Books, received: Moment) -> ExclusionDays? {
+  books.terms.exclusion_days.days_on(time.date(received))
+}
+
 // What a settlement on `day` would pay for an inquiry, or none if the terms don't say.
 pub spec fn new_payment(books: Books, partner: PartnerId, received: Moment, day: Date) -> Payment? {
   contract = try books.terms.partners.get(partner)
@@ -84,6 +89,7 @@ pub spec fn is_complete(books: Books, day: Date) -> Bool {
     and every inquiry in books.inquiries {
       if has_come(inquiry, day) {
         new_payment(books, inquiry.partner, inquiry.received, day) is not none
+          and period_days(books, inquiry.received) is not none
       }
     }
 }

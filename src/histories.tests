@@ -31,7 +31,7 @@ pub fn History.new(edit rng: Rng) -> History {
     (partners[0], contract(dispute_days: 0, cents: 4000, cap: 2)),
     (partners[1], contract(dispute_days: 6, cents: 2500, cap: 3)),
   ])
-  terms = Terms { exclusion_days: any_period(edit rng), partners: contracts }
+  terms = Terms { exclusion_days: :always(any_period(edit rng)), partners: contracts }
   History { books: Books { terms, inquiries: [] }, today: first_day }
 }
 
@@ -44,7 +44,7 @@ pub fn History.advance(edit self, edit rng: Rng) {
     18 => remove_any(edit @books.rejections, edit rng)
     19 => remove_any(edit @books.merges, edit rng)
     20 => @books.inquiries[rng.below(@books.inquiries.size)].prospect = any_prospect(edit rng)
-    21 => @books.terms.exclusion_days = any_period(edit rng)
+    21 => @books.terms.exclusion_days = :always(any_period(edit rng))
     22..=25 => @change_contract(edit rng)
     else => @today = days_after(@today, rng.below(8))
   }
@@ -97,7 +97,9 @@ fn History.add_inquiry(edit self, edit rng: Rng) {
     2..=3 => if rng.choice(@books.inquiries) is some(other) {
       // The prospect asks again at the same time, or a period before or after.
       prospect = respelled(other.prospect, edit rng)
-      edge = other.received + 24h * @books.terms.exclusion_days * rng.between(-1, 1)
+      days = @books.terms.exclusion_days.days_on(time.date(other.received))
+        else panic("every history has a period")
+      edge = other.received + 24h * days * rng.between(-1, 1)
     }
     else => {}
   }

@@ -19,12 +19,12 @@ internal type Period = Duration where it > 0s
 internal data Lead {
   id: LeadId,
   received: Moment,
-  period: Period,  // How long after it came it can shut out other leads.
   prospect: Size,  // Leads that have been merged have the same number.
   counts_toward: PartnerMonth,
   is_rejected: Bool = false,
   paid: Payment? = none,  // What stands from earlier settlements.
   offer: Payment,         // What this settlement would pay.
+  period: Period,         // The exclusion period that was in force when it came.
 }
 
 // Whether the lead has a payment that can no longer be taken back.

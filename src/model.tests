@@ -11,6 +11,7 @@ import ./replay { Standing }
 import ./resettle { preview, settle }
 import ./saving { decode_ledger, encode_ledger }
 import ./statement { Statement }
+import ./terms { Exclusion }
 
 type Standings = Map<LeadId, Standing>
 
@@ -50,6 +51,16 @@ fn people_on(books: Books, day: Date) -> Map<LeadId, Text> {
   people
 }
 
+fn period_days(exclusion: Exclusion, received: Moment) -> Int {
+  match exclusion {
+    :always(days) => days
+    :schedule(lengths) => lengths.entry_list()
+        .filter(entry => entry.key.start_of_day() <= received)
+        .max_by(entry => entry.key)?.value
+      else panic("every history has a period")
+  }
+}
+
 // Returns a row for each inquiry that has come by the end of `day`, earliest first.
 fn rows_on(books: Books, before: Standings, day: Date) -> List<Row> {
   people = people_on(books, day)
@@ -71,7 +82,7 @@ fn rows_on(books: Books, before: Standings, day: Date) -> List<Row> {
       person: people[inquiry.lead],
       micros: inquiry.received.micros(),
       month: "{inquiry.received}"[..7],
-      period_micros: books.terms.exclusion_days * 86_400_000_000,
+      period_micros: period_days(books.terms.exclusion_days, inquiry.received) * 86_400_000_000,
       cap: cap?.value,
       is_rejected: books.rejections.any(each => each.lead == inquiry.lead and each.on <= day),
       is_final: paid is some(payment) and payment.deadline < day,
@@ -84,7 +95,8 @@ fn rows_on(books: Books, before: Standings, day: Date) -> List<Row> {
 }
 
 fn are_close(a: Row, b: Row) -> Bool {
-  a.id != b.id and a.person == b.person and (a.micros - b.micros).abs() < a.period_micros
+  period_micros = if a.micros <= b.micros { a.period_micros } else { b.period_micros }
+  a.id != b.id and a.person == b.person and (a.micros - b.micros).abs() < period_micros
 }
 
 fn share_cap(a: Row, b: Row) -> Bool { a.partner == b.partner and a.month == b.month }

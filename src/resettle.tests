@@ -1,7 +1,7 @@
 import ./books { Inquiry, Merge, Rejection }
 import ./replay { Verdict }
 import ./samples { date, inquiry, month, payable, sample_books }
-import ./terms { Money, PartnerId }
+import ./terms { Exclusion, Money, PartnerId }
 
 // Pays acme for A1 until March 18, and bolt for B2 until February 21.
 fn after_january() -> Ledger {
@@ -98,7 +98,10 @@ test "a settlement can't be dated before the last" {
 
 test "an exclusion period can be as long as an Int allows" {
   var books = sample_books()
-  books.terms.exclusion_days = Int.max_value()
+  books.terms.exclusion_days = each(
+    Exclusion.always(Int.max_value()),
+    Exclusion.schedule(Map.of_pairs([(date("2026-01-01"), Int.max_value())])),
+  )
   books.inquiries.push(inquiry("A2", "acme", "ann", "9000-01-01T00:00:00Z"))
   expect next_statement(books, "9000-01-01").changes["A2"].now.verdict == :duplicate("A1")
 }

@@ -238,7 +238,7 @@ pub spec fn is_past_dispute(entry: Entry, day: Date) -> Bool {
 
 const micros_in_a_day = 24 * 60 * 60 * 1_000_000
 
-// Whether these are two leads from one prospect, less than an exclusion period apart.
+// Whether these are two leads from one prospect, less than the earlier one's length apart.
 pub spec fn are_in_one_period(
   books: Books,
   entries: Entries,
@@ -250,6 +250,6 @@ pub spec fn are_in_one_period(
     and facts.is_same_prospect(books, a, b, day)
     and entries.get(a) is some(one)
     and entries.get(b) is some(other)
-    and (one.received.micros() - other.received.micros()).abs()
-      < books.terms.exclusion_days * micros_in_a_day
+    and facts.period_days(books, min(one.received, other.received)) is some(days)
+    and (one.received.micros() - other.received.micros()).abs() < days * micros_in_a_day
 }

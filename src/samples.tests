@@ -18,10 +18,10 @@ pub fn lead_on(day: Int, prospect: Size = 0, partner: PartnerId = "acme") -> Lea
   Lead {
     id: "{partner}-{prospect}-{day}",
     received,
-    period: 24h * 30,
     prospect,
     counts_toward: PartnerMonth { partner, month: time.date(received).year_month() },
     offer: Payment { amount: 40, deadline: date("2026-07-01") },
+    period: 24h * 30,
   }
 }
 
@@ -51,7 +51,10 @@ pub fn sample_books() -> Books {
   }
 
   Books {
-    terms: Terms { exclusion_days: 30, partners: Map.of_pairs([("acme", acme), ("bolt", bolt)]) },
+    terms: Terms {
+      exclusion_days: :always(30),
+      partners: Map.of_pairs([("acme", acme), ("bolt", bolt)]),
+    },
     inquiries: [
       inquiry("A1", "acme", "ann", "2026-01-05T09:00:00Z"),
       inquiry("B1", "bolt", "ann", "2026-01-08T09:00:00Z"),

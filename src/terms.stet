@@ -10,7 +10,10 @@ pub type PartnerId = Text where not it.is_empty(), "can't be empty"
 pub type Count = Int where it >= 0
 pub type ExclusionDays = Int where it >= 1
 
-pub data Terms { exclusion_days: ExclusionDays, partners: Map<PartnerId, Contract> }
+// The length of a lead's exclusion period: one for all time, or one from each date until the next.
+pub type Exclusion = always(ExclusionDays) | schedule(Map<Date, ExclusionDays>)
+
+pub data Terms { exclusion_days: Exclusion, partners: Map<PartnerId, Contract> }
 
 pub data Contract {
   // How many days after a payment it can still be taken back.
@@ -23,6 +26,28 @@ pub data Contract {
 }
 
 pub Terms is Json
+pub Exclusion is Json { tag = :untagged }
+
+// Returns none before a schedule's first date.
+pub fn Exclusion.days_on(self, day: Date) -> ExclusionDays? {
+  claim if self is :always(days) { result == days }
+  claim if self is :schedule(lengths) {
+    (result is none) == every start, _ in lengths { day < start }
+  }
+
+  claim if self is :schedule(lengths) {
+    every start, days in lengths {
+      if start <= day and every other, _ in lengths { other <= start or day < other } {
+        result == days
+      }
+    }
+  }
+
+  match self {
+    :always(days) => days
+    :schedule(lengths) => lengths[try latest_start(lengths.keys(), day)]
+  }
+}
 
 // Returns none before the first price.
 pub fn Contract.price_on(self, day: Date) -> Price? {

@@ -37,3 +37,36 @@ test "terms that are out of range, ambiguous or misspelled are refused" {
   )
   expect contract(fields) fails json.Error { .. }
 }
+
+fn exclusion(value: Str) -> Exclusion {
+  json.decode_strict<Terms>(`{"partners": {}, "exclusion_days": ` + value + "}").exclusion_days
+}
+
+test "a plain exclusion period holds for all time" {
+  expect exclusion("30").days_on(date(each("0000-01-01", "9999-12-31"))) == 30
+}
+
+test "a scheduled one holds from its date until the next, in whatever order they're listed" {
+  schedule = exclusion(`{"2026-02-01": 7, "2026-01-01": 30}`)
+  expect schedule.days_on(date("2025-12-31")) is none
+  expect schedule.days_on(date("2026-01-01")) == 30
+  expect schedule.days_on(date("2026-01-31")) == 30
+  expect schedule.days_on(date("2026-02-01")) == 7
+  expect schedule.days_on(date("9999-12-31")) == 7
+  expect exclusion("\{}").days_on(date("2026-01-01")) is none
+}
+
+test "an exclusion period that's out of range, ambiguous or of another kind is refused" {
+  value = each(
+    "0",
+    "1.5",
+    `"30"`,
+    "null",
+    "[30]",
+    `{"2026-01-01": 0}`,
+    `{"2026-01-01": null}`,
+    `{"2026-01": 30}`,
+    `{"2026-01-01": 30, "2026-01-01": 7}`,
+  )
+  expect exclusion(value) fails json.Error { .. }
+}

@@ -18,7 +18,7 @@ fn main() {
   day = Date { year: 2026, month: 1, day: 5 }
   contract = Contract { dispute_days: 45, prices: Map.of_pairs([(day, 40)]) }
   var books = Books {
-    terms: Terms { exclusion_days: 30, partners: Map.of_pairs([("acme", contract)]) },
+    terms: Terms { exclusion_days: :always(30), partners: Map.of_pairs([("acme", contract)]) },
     inquiries: [
       Inquiry { lead: "A1", partner: "acme", prospect: "ann", received: day.start_of_day() },
     ],
@@ -42,7 +42,7 @@ import sales/resettle/ledger { Ledger }
 import sales/resettle/terms { Terms }
 
 fn main() {
-  books = Books { terms: Terms { exclusion_days: 30, partners: Map() }, inquiries: [] }
+  books = Books { terms: Terms { exclusion_days: :always(30), partners: Map() }, inquiries: [] }
   var ledger = Ledger.new()
   statement = preview(ledger, books, Date { year: 2026, month: 1, day: 5 })
   ledger.record(statement)
