@@ -138,6 +138,8 @@ Of the command (src/main.stet and src/folder.stet):
 ## What's only tested
 
 - That settling again, waiting or reordering the books moves no money.
+- That adding an entry to the exclusion schedule changes no lead from before its date. Each generated
+  settlement is made with and without a new entry, from the same ledger.
 - Which comes first of two leads from the same microsecond, which lead a duplicate names if several
   would do, and the order of a statement's lines.
 - Whether a lead that's past dispute and isn't rejected is shown as paid or as a duplicate. Its
@@ -148,5 +150,6 @@ Of the command (src/main.stet and src/folder.stet):
 
 src/model.tests runs generated histories against a slow model, which has to agree on every standing
 and statement, and holds the ledger itself to the spec's three rules. In those histories
-(src/histories.tests), inquiries come a microsecond from the ends of days, months and periods, all of
-the terms change, anything may be late or dated ahead, and reviews are withdrawn.
+(src/histories.tests), inquiries come a microsecond from the ends of days, months and periods, keys
+are spelled in many ways, all of the terms change, anything may be late or dated ahead, and reviews are
+withdrawn.

@@ -2,7 +2,7 @@
 import random { Rng }
 import time { Date }
 import ./books { Books, Inquiry, Merge, ProspectKey, Rejection }
-import ./terms { Contract, Money, PartnerId, Terms }
+import ./terms { Contract, ExclusionDays, Money, PartnerId, Terms }
 
 const partners: List<PartnerId> = ["acme", "bolt", "core"]
 
@@ -37,7 +37,7 @@ pub fn History.new(edit rng: Rng) -> History {
 
 // Makes one thing happen.
 pub fn History.advance(edit self, edit rng: Rng) {
-  match if @books.inquiries.is_empty() { 0 } else { rng.below(32) } {
+  match if @books.inquiries.is_empty() { 0 } else { rng.below(34) } {
     0..=12 => @add_inquiry(edit rng)
     13..=15 => @add_rejection(edit rng)
     16..=17 => @add_merge(edit rng)
@@ -45,9 +45,23 @@ pub fn History.advance(edit self, edit rng: Rng) {
     19 => remove_any(edit @books.merges, edit rng)
     20 => @books.inquiries[rng.below(@books.inquiries.size)].prospect = any_prospect(edit rng)
     21 => @books.terms.exclusion_days = :always(any_period(edit rng))
-    22..=25 => @change_contract(edit rng)
+    22..=23 => _ = @schedule_period(edit rng)
+    24..=27 => @change_contract(edit rng)
     else => @today = days_after(@today, rng.below(8))
   }
+}
+
+// Changes the exclusion period from some date on, and returns that date.
+pub fn History.schedule_period(edit self, edit rng: Rng) -> Date {
+  var lengths: Map<Date, ExclusionDays> = match @books.terms.exclusion_days {
+    :always(days) => Map.of_pairs([(long_ago, days)])
+    :schedule(earlier) => earlier
+  }
+
+  start = @nearby_day(edit rng)
+  lengths[start] = any_period(edit rng)
+  @books.terms.exclusion_days = :schedule(lengths)
+  start
 }
 
 // Mends the books after a settlement was refused for a cap that's too low.

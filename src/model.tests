@@ -215,3 +215,30 @@ test "any history settles as the model does" (seed: Int) { expect_history_settle
 
 // A quick run only generates a few seeds, which is too few to meet the rarer cases.
 test "a hundred fixed histories settle as the model does" { expect_history_settles(each(0..100)) }
+
+// Makes each settlement with and without one more entry in the schedule.
+fn expect_history_spares_the_past(seed: Int) {
+  var rng = random.new(seed), history = History.new(edit rng), ledger = Ledger.new()
+  for _ in 0..12 {
+    for _ in 0..rng.below(16) { history.advance(edit rng) }
+    var other_history = copy history, other_ledger = copy ledger
+    _ = settle(edit ledger, history.books, history.today) catch CapTooLow(_) {
+      history.raise_caps()
+      continue
+    }
+
+    start = other_history.schedule_period(edit rng).start_of_day()
+    _ = settle(edit other_ledger, other_history.books, history.today)
+    for id, entry in ledger.entries {
+      if entry.received < start { expect other_ledger.entries[id] == entry }
+    }
+  }
+}
+
+test "a new exclusion period changes no lead from before its date" (seed: Int) {
+  expect_history_spares_the_past(seed)
+}
+
+test "a new period spares the past in a hundred fixed histories" {
+  expect_history_spares_the_past(each(0..100))
+}
