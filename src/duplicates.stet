@@ -46,7 +46,7 @@ pub fn screen(leads: [Lead], day: Date) -> List<Screening> {
 
     invariant every i in 0..at {
       if holds_period(leads[i], screenings[i], day)
-          and leads[at - 1].received - leads[i].received < leads[i].period {
+          and leads[i].is_period_running(leads[at - 1].received) {
         holders.get(leads[i].prospect) is some(held) and held.has(i)
       }
     }
@@ -75,7 +75,7 @@ pub fn screen(leads: [Lead], day: Date) -> List<Screening> {
       :duplicate(earlier)
     } else if not lead.is_final(day)
         and next_final[at] is some(later)
-        and leads[later].received - lead.received < lead.period {
+        and lead.is_period_running(leads[later].received) {
       :duplicate(later)
     } else {
       :first
@@ -90,7 +90,16 @@ pub fn screen(leads: [Lead], day: Date) -> List<Screening> {
 
 // Drops holders from the end, until the last is one whose period is still running at `now`.
 fn drop_ended(edit held: List<Size>, leads: [Lead], now: Moment) {
-  while held.last() is some(last) and now - leads[last].received >= leads[last].period {
+  proved require every i in held { i < leads.size }
+
+  claim every i in held { (old held).has(i) }
+  claim every i in old held { held.has(i) or not leads[i].is_period_running(now) }
+  claim if held.last() is some(last) { leads[last].is_period_running(now) }
+
+  while held.last() is some(last) and not leads[last].is_period_running(now) {
+    invariant held.size <= (old held).size and held == (old held)[..held.size]
+    invariant every i in (old held)[held.size..] { not leads[i].is_period_running(now) }
+
     _ = held.pop()
   }
 }

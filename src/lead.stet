@@ -35,6 +35,8 @@ internal fn Lead.is_final(self, day: Date) -> Bool {
   @paid is some(payment) and payment.is_past_dispute(day)
 }
 
+internal fn Lead.is_period_running(self, now: Moment) -> Bool { now - @received < @period }
+
 internal spec fn is_in_order(leads: [Lead]) -> Bool {
   every j in 0..leads.size {
     every i in 0..j { leads[i].received <= leads[j].received }
