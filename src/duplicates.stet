@@ -96,12 +96,7 @@ fn drop_ended(edit held: List<Size>, leads: [Lead], now: Moment) {
   claim every i in old held { held.has(i) or not leads[i].is_period_running(now) }
   claim if held.last() is some(last) { leads[last].is_period_running(now) }
 
-  while held.last() is some(last) and not leads[last].is_period_running(now) {
-    invariant held.size <= (old held).size and held == (old held)[..held.size]
-    invariant every i in (old held)[held.size..] { not leads[i].is_period_running(now) }
-
-    _ = held.pop()
-  }
+  while held.last() is some(last) and not leads[last].is_period_running(now) { _ = held.pop() }
 }
 
 // A duplicate shares a period with the lead that it names, which came first or is final.
