@@ -13,7 +13,7 @@ pub data NoLedger {}
 
 NoLedger is Shown {
   fn text(self) -> LogLine {
-    "ledger.json is missing. Restore the file, or run `leads start FOLDER` if these books have never been settled"
+    "no ledger.json: restore the file, or run `start` if these books have never been settled"
   }
 }
 
@@ -44,10 +44,8 @@ fn read_rows<T: Csv + Owned>(folder: Path, name: Str) -> List<T> {
 pub fn start_ledger(folder: Path) {
   claim never uses files except [io.save_new]
 
-  io.save_new(
-    "{folder}/ledger.json",
-    encode_ledger(Ledger.new()),
-  ) catch io.Error { reason: :exists, .. } {
+  saved = encode_ledger(Ledger.new())
+  io.save_new("{folder}/ledger.json", saved) catch io.Error { reason: :exists, .. } {
     fail AlreadyStarted {}
   }
 }

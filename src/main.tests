@@ -287,8 +287,7 @@ test "a missing ledger is never taken for an empty one" with scenarios {
     remove_file("books/ledger.json")
     expect run_command("settle books") == refusal(
       2,
-      "ledger.json is missing. Restore the file, or run `leads start FOLDER` if these books have "
-        + "never been settled",
+      "no ledger.json: restore the file, or run `start` if these books have never been settled",
     )
     expect read_file("books/ledger.json") is none
   })
