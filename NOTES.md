@@ -1,7 +1,10 @@
 # Notes
 
 ## Open questions
-None.
+1. **Does rule 8 reach the payments that a new entry brings about, once they're past dispute?** No.
+   The entry itself changes no earlier lead, but such a payment then counts as any final one does. So
+   an earlier duplicate may come to name it, and an earlier lead that's reported late may find its
+   period or its place under the cap taken. Paying that lead too would break rule 1 or 3.
 
 ## Rules that must always hold
 1. We never pay twice for one prospect within an exclusion period, however its address is capitalized
@@ -14,23 +17,21 @@ None.
 6. A partner's adjustments add up to exactly the payments that stand, so settling again with nothing
    new moves no money.
 7. Only `start` creates a ledger, and it never replaces one.
-8. Adding a later entry to the exclusion schedule never changes the standing of a lead that came before
-   its date.
+8. Adding a later entry to the exclusion schedule never changes the standing of a lead that came
+   before its date.
 
 ## Other rules
 - Days and months end in UTC.
-- The exclusion period is the same for all partners. A lead's period has the length in force on the day
-  it came, in whole days of 24 hours from its time, and a duplicate doesn't lengthen it. Two leads of a
-  prospect share a period if the later came less than the earlier one's length after it. That goes for
-  payments past dispute too.
-- A payment that a new entry in the exclusion schedule brings about is like any other. Once it's past
-  dispute, it shuts out every lead that shares a period with it, even one from before the entry's date.
+- The exclusion period is the same for all partners. A lead's period has the length in force on the
+  day it came, in whole days of 24 hours from its time, and a duplicate doesn't lengthen it. Two
+  leads of a prospect share a period if the later came less than the earlier one's length after it.
+  That goes for payments past dispute too.
 - A first inquiry that's over its partner's cap still makes later ones duplicates, so the prospect
   earns nothing in that period.
-- A payment past dispute keeps its place under the cap and shuts out duplicates, even once its lead is
-  rejected. No other lead that shares a period with it is paid, whether that came before or after. So
-  if a merge shows that a final payment went to the later of two leads, the true first lead loses its
-  open payment.
+- A payment past dispute keeps its place under the cap and shuts out duplicates, even once its lead
+  is rejected. No other lead that shares a period with it is paid, whether that came before or
+  after. So if a merge shows that a final payment went to the later of two leads, the true first
+  lead loses its open payment.
 - A duplicate names the latest lead before it that shuts it out, or if there's none, the next
   payment past dispute.
 - Inquiries that came in the same microsecond are taken in the order of their lead ids, as text.
@@ -38,8 +39,9 @@ None.
   It counts from its own date, even if a lead that it names hasn't come yet.
 - A lead earns the price of the day it came, and counts toward the cap of the month it came, whenever
   it's paid. A cap counts leads, not money. Months before a partner's first cap have none.
-- If a cap is lowered below the payments that are already past dispute, rules 2 and 3 can't both hold.
-  So the whole settlement is refused until the cap is mended, while every partner's deadlines run on.
+- If a cap is lowered below the payments that are already past dispute, rules 2 and 3 can't both
+  hold. So the whole settlement is refused until the cap is mended, while every partner's deadlines
+  run on.
 - The time to dispute starts on the date of the settlement that makes the payment, even if that's
   dated back. So a former duplicate that's paid late can be disputed for as long as any other lead.
 - The settlement's date decides whether a payment is past dispute, and a rejection's date doesn't. If

@@ -14,8 +14,8 @@ is silent.
     tmp/leads settle tmp/books --on 2026-02-01
     tmp/leads preview tmp/books --on 2026-02-15
 
-Between the two dates, A1 is rejected and A3 is merged with A2. So bolt's duplicate B1 becomes payable,
-and pushes B2 over bolt's cap:
+Between the two dates, A1 is rejected and A3 is merged with A2. So bolt's duplicate B1 becomes
+payable, and pushes B2 over bolt's cap:
 
     Settlement of 2026-02-15
 
@@ -47,22 +47,23 @@ never been settled. It refuses if there's a ledger.json already, even a damaged 
 | ledger.json | Every statement so far. `start` creates it, and `settle` adds to it. Without it, `settle` refuses, and `preview` shows a first settlement. If it's lost, restore it, since a new one would pay every lead afresh |
 
 `exclusion_days` is a number or a schedule, and each length is at least 1.
-- **To change the period from now on, use a schedule,** such as `{"2026-01-01": 30, "2026-02-01": 7}`.
-  Each entry holds from its date until the next, and a lead's period has the length in force on the day
-  it came. Keep the old length as the first entry, dated on or before your first inquiry, since a lead
-  from before that date refuses the settlement.
-- **A plain number holds for all time.** Use it while the period has never changed, and edit it only if
-  it was wrong all along. That corrects the whole history, so a smaller one pays old duplicates, however
-  old, and a larger one takes back open payments.
+- **To change the period from now on, use a schedule,** such as `{"2026-01-01": 30, "2026-02-01":
+  7}`. Each entry holds from its date until the next, and a lead's period has the length in force on
+  the day it came. Keep the old length as the first entry, dated on or before your first inquiry,
+  since a lead from before that date refuses the settlement.
+- **A plain number holds for all time.** Use it while the period has never changed, and edit it only
+  if it was wrong all along. That corrects the whole history, so a smaller one pays old duplicates,
+  however old, and a larger one takes back open payments.
 
-When prospect keys are compared, spaces and tabs at either end are ignored. In a key that has an `@`, the
-letters A to Z also equal a to z. Other keys keep their case, so `003xA` and `003xa` are two people.
-**Any other difference needs a merge,** including dots, plus tags and the capitals of other alphabets.
-Spellings that an older ledger paid separately are resettled as after a merge. Lead and partner ids are
-compared exactly.
+When prospect keys are compared, spaces and tabs at either end are ignored. In a key that has an
+`@`, the letters A to Z also equal a to z. Other keys keep their case, so `003xA` and `003xa` are
+two people. **Any other difference needs a merge,** including dots, plus tags and the capitals of
+other alphabets. Spellings that an older ledger paid separately are resettled as after a merge. Lead
+and partner ids are compared exactly.
 
 To erase an address, give all of that prospect's rows one new key of their own, such as `erased-17`.
-If you miss a row, its duplicate can become payable, and if you reuse a key, two prospects become one.
+If you miss a row, its duplicate can become payable, and if you reuse a key, two prospects become
+one.
 
 The exit code is 1 if a settlement or a `start` is refused, 2 for a bad argument or a file that's
 missing or can't be read or saved, and 3 if the output was lost. A million inquiries take about 5
@@ -86,19 +87,19 @@ pub fn reject(edit books: Books, edit ledger: Ledger, lead: Str, today: Date) {
 }
 ```
 
-Start with `Ledger.new()`, and keep it with `saving.encode_ledger` and `saving.decode_ledger`.
-To settle as of an earlier day, pass the real date too, as in `settle(edit ledger, books, day, today)`.
-In `Terms`, `exclusion_days` is `:always(30)`, or `:schedule(lengths)` with a Map from dates to days.
-`resettle.preview` changes nothing, and `report.report` writes a statement as above.
+Start with `Ledger.new()`, and keep it with `saving.encode_ledger` and `saving.decode_ledger`. To
+settle as of an earlier day, pass the real date too, as in `settle(edit ledger, books, day, today)`.
+In `Terms`, `exclusion_days` is `:always(30)`, or `:schedule(lengths)` with a Map from dates to
+days. `resettle.preview` changes nothing, and `report.report` writes a statement as above.
 
 ## What's proved
 
 Of `settle`, for any books, ledger and day, and of the ledger that a `preview` would leave.
 src/rules.stet states the rules, and src/facts.stet says what the books mean.
 - A prospect is paid for twice within an exclusion period only if both payments were already past
-  dispute. A prospect is all the leads that equal keys and merges join, with keys compared as above. Two
-  leads share a period if the later came less than the earlier one's length after it, in days of 24
-  hours.
+  dispute. A prospect is all the leads that equal keys and merges join, with keys compared as above.
+  Two leads share a period if the later came less than the earlier one's length after it, in days of
+  24 hours.
 - A payment past its deadline stays as it is. If `settle` is told today's date, that's so of every
   payment that's past its deadline today, whichever day is settled.
 - No partner is paid for more leads in a month than the cap that's in force for that month.
@@ -128,8 +129,8 @@ Of the command (src/main.stet and src/folder.stet):
 
 ## Where the proofs stop
 
-- The library's start from a `Books` and a `Ledger`, and end at a `Statement` and a `Ledger`. They don't
-  cover files, the clock or the report.
+- The library's proofs start from a `Books` and a `Ledger`, and end at a `Statement` and a `Ledger`.
+  They don't cover files, the clock or the report.
 - They're about one settlement, under the books that it's given. A ledger that's read back isn't
   held to the caps or the exclusion period until it's next settled.
 - They cover the calls that return, so they don't rule out a panic or running out of memory. They
@@ -145,11 +146,11 @@ Of the command (src/main.stet and src/folder.stet):
 - Whether a lead that's past dispute and isn't rejected is shown as paid or as a duplicate. Its
   payment stays either way.
 - Which reason a refusal gives.
-- Reading the books, saving, the report and the command. That includes its passing the clock's date
-  to `settle`, two runs at once, kills, power cuts and a failing disk.
+- Reading the books, saving, the report and the rest of the command. That includes its passing the
+  clock's date to `settle`, two runs at once, kills, power cuts and a failing disk.
 
 src/model.tests runs generated histories against a slow model, which has to agree on every standing
 and statement, and holds the ledger itself to the spec's three rules. In those histories
 (src/histories.tests), inquiries come a microsecond from the ends of days, months and periods, keys
-are spelled in many ways, all of the terms change, anything may be late or dated ahead, and reviews are
-withdrawn.
+are spelled in many ways, all of the terms change, anything may be late or dated ahead, and reviews
+are withdrawn.

@@ -1,7 +1,7 @@
 import ./books { Inquiry, Merge, Rejection }
 import ./replay { Verdict }
 import ./samples { date, inquiry, month, payable, sample_books }
-import ./terms { Exclusion, Money, PartnerId }
+import ./terms { Exclusion, ExclusionDays, Money, PartnerId }
 
 // Pays acme for A1 until March 18, and bolt for B2 until February 21.
 fn after_january() -> Ledger {
@@ -130,4 +130,21 @@ test "a duplicate of a lead that's rejected becomes a duplicate of the next" {
   expect change.was == Standing { verdict: :duplicate("A1") }
   expect change.now == Standing { verdict: :duplicate("B1") }
   expect ledger.entries["A2"].standing == change.now
+}
+
+test "a duplicate from before a new period may later name a final payment that it brought about" {
+  var books = sample_books(), ledger = Ledger.new()
+  books.inquiries = [inquiry("A3", "acme", "ann", "2026-02-20T09:00:00Z")]
+  _ = settle(edit ledger, books, date("2026-03-01"))
+  books.inquiries.push(inquiry("A1", "acme", "ann", "2026-01-25T09:00:00Z"))
+  books.inquiries.push(inquiry("A2", "acme", "ann", "2026-02-02T09:00:00Z"))
+  _ = settle(edit ledger, books, date("2026-05-01"))
+  expect ledger.entries["A1"].standing == Standing { verdict: :duplicate("A3") }
+
+  lengths: Map<Date, ExclusionDays> =
+    Map.of_pairs([(date("2026-01-01"), 30), (date("2026-02-01"), 7)])
+  books.terms.exclusion_days = :schedule(lengths)
+  expect settle(edit ledger, books, date("2026-05-02")).changes.keys() == ["A2"]
+  expect settle(edit ledger, books, date("2026-07-01")).changes["A1"].now
+    == Standing { verdict: :duplicate("A2") }
 }
