@@ -1,10 +1,7 @@
 # Notes
 
 ## Open questions
-1. **Does rule 8 reach the payments that a new entry brings about, once they're past dispute?** No.
-   The entry itself changes no earlier lead, but such a payment then counts as any final one does. So
-   an earlier duplicate may come to name it, and an earlier lead that's reported late may find its
-   period or its place under the cap taken. Paying that lead too would break rule 1 or 3.
+None.
 
 ## Rules that must always hold
 1. We never pay twice for one prospect within an exclusion period, however its address is capitalized
@@ -18,7 +15,9 @@
    new moves no money.
 7. Only `start` creates a ledger, and it never replaces one.
 8. Adding a later entry to the exclusion schedule never changes the standing of a lead that came
-   before its date.
+   before its date. But a payment that the entry brings about counts as any other does once it's past
+   dispute. So an earlier duplicate may come to name it, and an earlier lead that's reported late may
+   find its period or its place under the cap taken, since paying that too would break rule 1 or 3.
 
 ## Other rules
 - Days and months end in UTC.
