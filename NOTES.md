@@ -18,6 +18,11 @@ None.
    before its date. But a payment that the entry brings about counts as any other does once it's past
    dispute. So an earlier duplicate may come to name it, and an earlier lead that's reported late may
    find its period or its place under the cap taken, since paying that too would break rule 1 or 3.
+9. A payout never brings a partner's Paid above Earned less Held, so repeating it, even twice at
+   once, sends nothing twice.
+10. With a holdback of 100, we only pay out money that can never be taken back.
+11. An account never shows another partner's name, lead or amount, and it ends on the partner's true
+    balance.
 
 ## Other rules
 - Days and months end in UTC.
@@ -61,3 +66,18 @@ None.
 - A second settlement on one day is only recorded if it changes something.
 - A report never cuts a name short, but a line with a cell of over 100 bytes isn't lined up with the
   others.
+- Payouts and refunds take the last settlement's date, so a payment whose deadline has passed since
+  is held until the next settlement.
+- A payout holds back by the contract as it is then, on all of the partner's open payments. It never
+  asks for money back, even if a higher holdback leaves Paid above Earned less Held.
+- A partner has settled leads even if none of them is paid, and then needs a contract for any payout.
+  A payout is also refused if any figure in it would be too large to count. An account has no such
+  limit.
+- A partner is in a settlement if it had a contract then, even with no leads.
+- A refund lowers Paid, so the next payout sends it again if it's still owed. Two equal refunds are
+  both recorded.
+- A refund's AMOUNT goes by how it's written, so `1.000` and `1e3` are bad arguments. So is one that's
+  too large to count.
+- A `brought forward` line has the date given with `--from`, and lines of that date are still listed.
+- A ledger is damaged if one of its payouts or refunds isn't just what the command would have
+  recorded at that point. A payout is saved with the holdbacks and minimums that it went by.
