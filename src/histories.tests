@@ -141,6 +141,8 @@ fn History.add_merge(edit self, edit rng: Rng) {
 fn History.change_contract(edit self, edit rng: Rng) {
   start = if rng.chance(0.2) { long_ago } else { @nearby_day(edit rng) }
   edit terms = @books.terms.partners[pick(partners, edit rng)]
+  terms.holdback_percent = pick([0, 1, 33, 99, 100, 100], edit rng)
+  terms.minimum_payout = Money.units(pick([0, 0, 1250, 4000], edit rng))
   match rng.below(8) {
     0..=2 => terms.prices[start] = Money.units(rng.below(3) * 1250)
     3..=5 => terms.caps[start.year_month()] = rng.below(6)

@@ -1,4 +1,4 @@
-// The statements that have been issued, and where they leave each lead.
+// The statements that have been issued, where they leave each lead, and the money that has moved.
 pub module
 
 import time { Date }
@@ -7,6 +7,7 @@ import ./lead { LeadId, Payment }
 import ./replay { Standing }
 import ./statement { Change, Statement, TooLarge, add_up, cents_gained, totals_fit }
 import ./terms { PartnerId }
+import ./transfer { Cents, Transfer }
 
 pub data Entry { partner: PartnerId, received: Arrival, standing: Standing }
 pub type Entries = Map<LeadId, Entry>
@@ -14,7 +15,12 @@ pub type Entries = Map<LeadId, Entry>
 pub type Ledger {
   pub readonly entries: Entries = Map(),
   pub readonly statements: List<Statement> = [],
+  // For each statement, the transfers that were recorded between it and the next.
+  pub readonly transfers: List<List<Transfer>> = [],
+  paid: Map<PartnerId, Cents> = Map(),
 }
+  claim @transfers.size == @statements.size
+
   // A partner's adjustments add up to the payments that stand.
   claim every partner: PartnerId {
     cents_paid(@entries, partner) == @statements.sum(issued => cents_adjusted(issued, partner))
@@ -48,6 +54,8 @@ pub type LedgerError =
   | does_not_follow(LeadId)
   | past_dispute(LeadId)
   | wrong_adjustments(Date)
+  | wrong_transfer(Date)
+  | misplaced_transfers
 
 LedgerError is Shown {
   fn text(self) -> LogLine {
@@ -56,6 +64,8 @@ LedgerError is Shown {
       :does_not_follow(id) => "a change to lead {id} doesn't follow from the statements before it"
       :past_dispute(id) => "a statement changes the payment for lead {id} after its deadline"
       :wrong_adjustments(day) => "the adjustments of {day} aren't the totals of its changes"
+      :wrong_transfer(day) => "a payout or refund of {day} contradicts what came before it"
+      :misplaced_transfers => "there isn't one list of payouts and refunds for each statement"
     }
   }
 }
@@ -63,6 +73,9 @@ LedgerError is Shown {
 pub fn Ledger.new() -> Ledger { Ledger {} }
 
 pub fn Ledger.payment_for(self, id: LeadId) -> Payment? { @entries.get(id)?.standing.payment }
+
+// All that the partner has been sent, less what came back.
+pub fn Ledger.paid_to(self, partner: Str) -> Cents { @paid.get(partner) else 0 }
 
 // Whether a statement follows from those before it.
 pub spec fn Ledger.accepts(self, statement: Statement) -> Bool {
@@ -78,7 +91,7 @@ pub spec fn Ledger.accepts(self, statement: Statement) -> Bool {
     }
 }
 
-// Adds a statement, if it follows from those before it. This is the only way to change a ledger. It
+// Adds a statement, if it follows from those before it. This is the only way to change an entry. It
 // knows nothing of caps or periods, so it's just for `settle`, and for reading a saved ledger back.
 internal fn Ledger.record(edit self, take statement: Statement) fails LedgerError | TooLarge {
   claim succeeds == (old self).accepts(old statement)
@@ -107,6 +120,18 @@ internal fn Ledger.record(edit self, take statement: Statement) fails LedgerErro
 
   apply(edit @entries, statement.changes)
   @statements.push(statement)
+  @transfers.push([])
+}
+
+// Adds a transfer after the last statement.
+internal fn Ledger.add_transfer(edit self, take transfer: Transfer) {
+  require not @statements.is_empty()
+
+  for partner in transfer.partners() {
+    @paid.get_or_insert(partner, 0) += transfer.amount_for(partner).units
+  }
+
+  @transfers[@transfers.size - 1].push(transfer)
 }
 
 // Going back in time would reopen payments that were past dispute.

@@ -41,3 +41,30 @@ const older_ledger = `{"statements":[{"day":"2026-02-01","adjustments":{"acme":4
 test "a ledger in which a deadline was moved still reads back" {
   expect decode_ledger(older_ledger).entries["A1"].standing == payable(40.01, "2026-05-02")
 }
+
+test "a settlement from before payouts counts as paid, and a later one doesn't" {
+  var books = sample_books(), ledger = decode_ledger(older_ledger)
+  expect ledger.paid_to("acme") == 4001 and ledger.paid_to("bolt") == 0
+  expect encode_ledger(ledger) == older_ledger + "\n"
+
+  books.rejections.push(Rejection { lead: "A1", on: date("2026-03-20") })
+  expect settle(edit ledger, books, date("2026-03-20")).adjustments.values() == [-40.01, 25]
+  ledger = decode_ledger(encode_ledger(ledger))
+  expect ledger.paid_to("acme") == 4001 and ledger.paid_to("bolt") == 0
+}
+
+// Reads the older ledger's two statements with these transfers.
+fn with_transfers(lists: Str) -> Ledger {
+  decode_ledger(older_ledger.trim_suffix("}") + `,"transfers":[` + lists + "]}")
+}
+
+test "only the first settlements can have been paid by hand, once and in full" {
+  first = `{"by_hand":{"acme":40.00,"bolt":0.00}}`
+  second = `{"by_hand":{"acme":0.01,"bolt":0.00}}`
+  expect with_transfers("[{first}],[{second}]") == decode_ledger(older_ledger)
+  expect with_transfers("[{first}],[]").paid_to("acme") == 4000
+  expect with_transfers("[{first}]") fails LedgerError.misplaced_transfers
+  expect with_transfers("[],[],[]") fails LedgerError.misplaced_transfers
+  lists = each("[],[{second}]", "[{first},{first}],[]", "[{first}],[{first}]")
+  expect with_transfers(lists) fails LedgerError.wrong_transfer(_)
+}

@@ -8,6 +8,7 @@ pub type Money = Decimal(2)
 pub type Price = Money where it >= 0
 pub type PartnerId = Text where not it.is_empty(), "can't be empty"
 pub type Count = Int where it >= 0
+pub type Percent = Int where 0 <= it <= 100
 pub type ExclusionDays = Int where it >= 1
 
 // The length of a lead's exclusion period: one for all time, or one from each date until the next.
@@ -23,6 +24,10 @@ pub data Contract {
   // The most leads that are paid for in a month, from each month until the next. None lifts the
   // cap.
   caps: Map<YearMonth, Count?> = Map(),
+  // The share of its payments that isn't paid out while they can still be taken back.
+  holdback_percent: Percent = 0,
+  // A smaller payout waits until it has grown.
+  minimum_payout: Price = 0,
 }
 
 pub Terms is Json

@@ -38,6 +38,26 @@ test "terms that are out of range, ambiguous or misspelled are refused" {
   expect contract(fields) fails json.Error { .. }
 }
 
+test "a holdback and a minimum payout are 0 unless they're given" {
+  plain = contract(`"dispute_days": 9, "prices": {}`)
+  expect plain.holdback_percent == 0 and plain.minimum_payout == 0
+  given =
+    contract(`"dispute_days": 9, "prices": {}, "holdback_percent": 100, "minimum_payout": 0.01`)
+  expect given.holdback_percent == 100 and given.minimum_payout == 0.01
+}
+
+test "a holdback or a minimum payout that's out of range is refused" {
+  field = each(
+    `"holdback_percent": -1`,
+    `"holdback_percent": 101`,
+    `"holdback_percent": 12.5`,
+    `"holdback_percent": null`,
+    `"minimum_payout": -0.01`,
+    `"minimum_payout": 0.001`,
+  )
+  expect contract(`"dispute_days": 9, "prices": {}, ` + field) fails json.Error { .. }
+}
+
 fn exclusion(value: Str) -> Exclusion {
   json.decode_strict<Terms>(`{"partners": {}, "exclusion_days": ` + value + "}").exclusion_days
 }
