@@ -1,4 +1,4 @@
-// A statement as text for people to read.
+// Statements and payouts as text for people to read.
 pub module
 
 import time
@@ -6,6 +6,7 @@ import unicode { Align }
 import ./replay { Standing }
 import ./statement { Statement }
 import ./terms { Money }
+import ./transfer { Payout }
 
 pub fn report(statement: Statement) -> Text {
   "Settlement of {statement.day}\n\n{changes_table(statement)}\n{adjustments_table(statement)}"
@@ -27,6 +28,24 @@ fn adjustments_table(statement: Statement) -> Text {
   var rows: List<List<Text>> = [["Partner", "Adjustment"]]
   for partner, amount in statement.adjustments { rows.push([partner, signed(amount)]) }
   line_up(rows, [:left, :right])
+}
+
+pub fn report_payout(payout: Payout, is_dry_run: Bool = false) -> Text {
+  var rows: List<List<Text>> = [["Partner", "Earned", "Paid", "Held", "Payout", "Balance"]]
+  for partner, row in payout.rows {
+    rows.push([
+      partner,
+      "{row.earned}",
+      "{row.paid}",
+      "{row.held}",
+      "{row.amount}",
+      "{row.balance}",
+    ])
+  }
+
+  remark = if is_dry_run { " (dry run)" } else { "" }
+  "Payout of {payout.day}{remark}\n\n"
+    + line_up(rows, [:left, :right, :right, :right, :right, :right])
 }
 
 // In bytes. If every row were padded to a longer cell, one huge name could fill the memory.

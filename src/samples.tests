@@ -2,7 +2,9 @@
 import time { Date, YearMonth }
 import ./books { Books, Inquiry, ProspectKey }
 import ./lead { Lead, LeadId, PartnerMonth, Payment }
+import ./ledger { Ledger }
 import ./replay { Standing }
+import ./resettle { settle }
 import ./terms { Contract, PartnerId, Price, Terms }
 
 pub fn date(text: Str) -> Date { Date.parse(text) else panic("a test has a bad date") }
@@ -65,4 +67,19 @@ pub fn sample_books() -> Books {
 
 pub fn payable(amount: Price, deadline: Str) -> Standing {
   Standing { verdict: :payable, payment: Payment { amount, deadline: date(deadline) } }
+}
+
+pub fn settled_on(day: Str, books: Books = sample_books()) -> Ledger {
+  var ledger = Ledger.new()
+  _ = settle(edit ledger, books, date(day))
+  ledger
+}
+
+// Acme has two leads, each at the highest price that Money can hold, and the second comes on
+// February 2.
+pub fn huge_books() -> Books {
+  var books = sample_books()
+  books.terms.partners["acme"].prices[date("2026-01-01")] = Price.units(Int.max_value())
+  books.inquiries.push(inquiry("A2", "acme", "cy", "2026-02-02T09:00:00Z"))
+  books
 }

@@ -1,0 +1,86 @@
+// What to send each partner, given all that it has earned and been paid.
+pub module
+
+import time { Date }
+import ./ledger { Entries, Ledger }
+import ./terms { Money, PartnerId, Terms }
+import ./transfer { Cents, Payout, PayoutRow, PayoutTerms }
+
+pub type PayoutError = no_settlement | no_contract(PartnerId) | too_large(PartnerId)
+
+PayoutError is Shown {
+  fn text(self) -> LogLine {
+    match self {
+      :no_settlement => "nothing has been settled yet"
+      :no_contract(partner) => "partner {partner} has settled leads, but no contract"
+      :too_large(partner) => "a total for partner {partner} is too large to count"
+    }
+  }
+}
+
+// Returns what to send each partner, as of the last settlement.
+pub fn preview_payout(ledger: Ledger, terms: Terms) -> Payout fails PayoutError {
+  payout_under(
+    ledger,
+    Map.of(
+      terms.partners.entry_list(),
+      item => (
+        item.key,
+        PayoutTerms {
+          holdback_percent: item.value.holdback_percent,
+          minimum_payout: item.value.minimum_payout,
+        },
+      ),
+    ),
+  )
+}
+
+fn payout_under(ledger: Ledger, terms: Map<PartnerId, PayoutTerms>) -> Payout {
+  day = ledger.statements.last()?.day else fail PayoutError.no_settlement
+  earnings = earnings_on(ledger.entries, day)
+  for partner, _ in earnings {
+    if not terms.has(partner) { fail PayoutError.no_contract(partner) }
+  }
+
+  var rows = Map<PartnerId, PayoutRow>()
+  for partner in terms.keys().sorted() {
+    totals = earnings.get(partner) else Earnings {}
+    rows[partner] = row_for(terms[partner], totals, ledger.paid_to(partner))
+      else fail PayoutError.too_large(partner)
+  }
+
+  Payout { day, rows }
+}
+
+// The payments that stand, which is what the adjustments add up to, and those not past dispute.
+data Earnings { all: Cents = 0, open: Cents = 0 }
+
+// Returns the earnings of each partner that has a settled lead.
+fn earnings_on(entries: Entries, day: Date) -> Map<PartnerId, Earnings> {
+  var earnings = Map<PartnerId, Earnings>()
+  for _, entry in entries {
+    edit totals = earnings.get_or_insert(entry.partner, Earnings {})
+    payment = entry.standing.payment else continue
+    totals.all += payment.amount.units
+    if not payment.is_past_dispute(day) { totals.open += payment.amount.units }
+  }
+
+  earnings
+}
+
+// Returns none if a figure is more than Money can hold.
+fn row_for(terms: PayoutTerms, earnings: Earnings, paid: Cents) -> PayoutRow? {
+  held = (earnings.open * terms.holdback_percent + 99).floor_div(100)
+  due = earnings.all - paid - held
+  amount = if due >= terms.minimum_payout.units { due } else { 0 }
+  PayoutRow {
+    terms,
+    earned: try as_money(earnings.all),
+    paid: try as_money(paid),
+    held: try as_money(held),
+    amount: try as_money(amount),
+    balance: try as_money(earnings.all - paid - amount),
+  }
+}
+
+fn as_money(cents: Cents) -> Money? { Money.units(try Int.of(cents)) }
