@@ -26,12 +26,16 @@ AlreadyStarted is Shown {
 // Every file has to be there, since taking a misnamed one as empty would pay for rejected leads.
 pub fn read_books(folder: Path) -> Books {
   Books {
-    terms: json.decode_strict<Terms>(io.read("{folder}/terms.json")) catch json.Error(e) {
-      fail BadFile { name: "terms.json", reason: "{e}" }
-    },
+    terms: read_terms(folder),
     inquiries: read_rows<Inquiry>(folder, "inquiries.csv"),
     rejections: read_rows<Rejection>(folder, "rejections.csv"),
     merges: read_rows<Merge>(folder, "merges.csv"),
+  }
+}
+
+pub fn read_terms(folder: Path) -> Terms {
+  json.decode_strict<Terms>(io.read("{folder}/terms.json")) catch json.Error(e) {
+    fail BadFile { name: "terms.json", reason: "{e}" }
   }
 }
 

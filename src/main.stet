@@ -3,9 +3,12 @@ import cli
 import io
 import system
 import time { Date }
-import ./folder { BadFile, NoLedger, change_ledger, read_books, read_ledger, start_ledger }
+import ./folder {
+  BadFile, NoLedger, change_ledger, read_books, read_ledger, read_terms, start_ledger,
+}
 import ./ledger { Ledger }
-import ./report { report }
+import ./payouts
+import ./report { report, report_history, report_payout }
 import ./resettle { FutureDay }
 
 // Resettles payments for sales leads. FOLDER has terms.json, inquiries.csv, rejections.csv and
@@ -14,13 +17,19 @@ type Command =
   | start(folder: cli.File)          // save an empty ledger, for books that were never settled
   | settle(folder: cli.File, When)   // issue an adjustment for each partner
   | preview(folder: cli.File, When)  // print a day's settlement, and save nothing
-  | history(folder: cli.File)        // print every settlement so far
+  | payout(folder: cli.File, Mode)   // record what to send each partner
+  | history(folder: cli.File)        // print every settlement and payout so far
 
 data When {
   on: Date?,  // settle as of this day, and not today in UTC
 }
 
+data Mode {
+  dry_run: Bool,  // save nothing
+}
+
 Command is cli.Cli
+Mode is cli.Cli
 When is cli.Cli { on as "--on DATE" }
 
 // These are the only ways to write a file.
@@ -36,7 +45,9 @@ fn run(command: Command) -> Text {
     :start(folder) => start(folder.path())
     :settle(folder, when) => settle(folder.path(), when.on)
     :preview(folder, when) => preview(folder.path(), when.on else today())
-    :history(folder) => read_ledger(folder.path()).statements.map(report).join("\n")
+    :payout(folder, mode) if mode.dry_run => preview_payout(folder.path())
+    :payout(folder, _) => pay_out(folder.path())
+    :history(folder) => report_history(read_ledger(folder.path()))
   }
 }
 
@@ -62,6 +73,19 @@ fn preview(folder: Path, day: Date) -> Text {
   report(resettle.preview(ledger, read_books(folder), day))
 }
 
+fn pay_out(folder: Path) -> Text {
+  var output = ""
+  change_ledger(folder, (edit ledger) => {
+    output = report_payout(payouts.pay_out(edit ledger, read_terms(folder)))
+  })
+
+  output
+}
+
+fn preview_payout(folder: Path) -> Text {
+  report_payout(payouts.preview_payout(read_ledger(folder), read_terms(folder)), is_dry_run: true)
+}
+
 fn main() -> u8 {
   command = cli.read<Command>("leads") catch e { return cli.report(e) }
   output = run(command) catch e {
@@ -76,7 +100,7 @@ fn main() -> u8 {
   }
 
   io.write_stdout(output) catch e {
-    return io.report(3, "leads: output was lost, but `leads history` has every settlement: {e}")
+    return io.report(3, "leads: output was lost, but `leads history` has all that was saved: {e}")
   }
 
   0

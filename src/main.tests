@@ -531,3 +531,170 @@ test "an inquiry from before the exclusion schedule is refused, once it has come
     expect run_command("preview books --on 2026-01-19").exit_code == 0
   })
 }
+
+const payout_inquiries = """
+  lead,partner,prospect,received
+  A1,acme,ann@example.com,2026-01-05T09:00:00Z
+  B1,bolt,ann@example.com,2026-01-08T09:00:00Z
+  A2,acme,cy@example.com,2026-01-12T09:00:00Z
+  B2,bolt,bob@example.com,2026-01-20T09:00:00Z
+  B3,bolt,bob@example.com,2026-01-22T09:00:00Z
+  C1,core,dee@example.com,2026-01-25T09:00:00Z
+  A3,acme,cyrus@example.com,2026-01-27T09:00:00Z
+  C2,core,eve@example.com,2026-02-10T09:00:00Z
+
+  """
+
+const payout_terms = `{"exclusion_days": 30, "partners": {`
+  + `"core": {"dispute_days": 21, "prices": {"2026-01-01": 30}, `
+  + `"holdback_percent": 50, "minimum_payout": 30}, `
+  + `"acme": {"dispute_days": 36500, "prices": {"2026-01-01": 40.04}, "holdback_percent": 10}, `
+  + `"bolt": {"dispute_days": 20, "prices": {"2026-01-01": 25}, "holdback_percent": 100}}}`
+
+const first_settlement = """
+  Settlement of 2026-02-01
+
+  Lead  Partner  Received    Amount  Was  Now
+  A1    acme     2026-01-05  +40.04  new  paid, deadline 2126-01-08
+  B1    bolt     2026-01-08    0.00  new  duplicate of A1
+  A2    acme     2026-01-12  +40.04  new  paid, deadline 2126-01-08
+  B2    bolt     2026-01-20  +25.00  new  paid, deadline 2026-02-21
+  B3    bolt     2026-01-22    0.00  new  duplicate of B2
+  C1    core     2026-01-25  +30.00  new  paid, deadline 2026-02-22
+  A3    acme     2026-01-27  +40.04  new  paid, deadline 2126-01-08
+
+  Partner  Adjustment
+  acme        +120.12
+  bolt         +25.00
+  core         +30.00
+
+  """
+
+const first_payout = """
+  Payout of 2026-02-01
+
+  Partner  Earned  Paid   Held  Payout  Balance
+  acme     120.12  0.00  12.02  108.10    12.02
+  bolt      25.00  0.00  25.00    0.00    25.00
+  core      30.00  0.00  15.00    0.00    30.00
+
+  """
+
+const second_settlement = """
+  Settlement of 2026-02-22
+
+  Lead  Partner  Received    Amount  Was                        Now
+  A1    acme     2026-01-05  -40.04  paid, deadline 2126-01-08  rejected
+  B1    bolt     2026-01-08  +25.00  duplicate of A1            paid, deadline 2026-03-14
+  A3    acme     2026-01-27  -40.04  paid, deadline 2126-01-08  duplicate of A2
+  C2    core     2026-02-10  +30.00  new                        paid, deadline 2026-03-15
+
+  Partner  Adjustment
+  acme         -80.08
+  bolt         +25.00
+  core         +30.00
+
+  """
+
+const second_payout = """
+  Payout of 2026-02-22
+
+  Partner  Earned    Paid   Held  Payout  Balance
+  acme      40.04  108.10   4.01    0.00   -68.06
+  bolt      50.00    0.00  25.00   25.00    25.00
+  core      60.00    0.00  30.00   30.00    30.00
+
+  """
+
+fn expect_prints(command: Str, stdout: Str) {
+  expect run_command(command) == CommandResult { stdout }
+}
+
+// The scene starts after the first settlement of books that have holdbacks.
+fn with_earnings(scene: fn()) {
+  with_ledger(() => {
+    set_clock(date("2026-06-01").start_of_day())
+    write_file("books/terms.json", payout_terms)
+    write_file("books/inquiries.csv", payout_inquiries)
+    write_file("books/rejections.csv", "lead,on\nA1,2026-02-10\n")
+    expect_prints("settle books --on 2026-02-01", first_settlement)
+    scene()
+  })
+}
+
+// Leaves acme owing 68.06.
+fn pay_out_twice() {
+  expect_prints("payout books", first_payout)
+  expect_prints("settle books --on 2026-02-22", second_settlement)
+  expect_prints("payout books", second_payout)
+}
+
+test "each payout builds on the last, and the history repeats them under any terms" with scenarios {
+  with_earnings(() => {
+    pay_out_twice()
+    write_file("books/terms.json", terms)
+    reports = [first_settlement, first_payout, second_settlement, second_payout]
+    expect_prints("history books", reports.join("\n"))
+  })
+}
+
+test "a dry run saves nothing, and nor does a payout that sends nothing" with scenarios {
+  with_earnings(() => {
+    settled = read_file("books/ledger.json")
+    expect_prints("payout books --dry-run", first_payout.replace("02-01", "02-01 (dry run)"))
+    expect read_file("books/ledger.json") == settled
+    expect_prints("payout books", first_payout)
+    paid = read_file("books/ledger.json")
+    expect run_command("payout books").stdout.contains("acme     120.12  108.10  12.02    0.00")
+    expect read_file("books/ledger.json") == paid
+  })
+}
+
+test "a payout reads only the terms and the ledger" with scenarios {
+  with_earnings(() => {
+    for name in ["inquiries", "rejections", "merges"] { remove_file("books/{name}.csv") }
+    expect run_command("payout books --dry-run").exit_code == 0
+    expect_prints("payout books", first_payout)
+  })
+}
+
+test "a payout is refused for a partner with settled leads and no contract" with scenarios {
+  command = each("payout books", "payout books --dry-run")
+  with_earnings(() => {
+    saved = read_file("books/ledger.json")
+    write_file("books/terms.json", terms)
+    expect run_command(command) == refusal(1, "partner core has settled leads, but no contract")
+    expect read_file("books/ledger.json") == saved
+  })
+}
+
+test "there's nothing to pay or show without a ledger, or before a settlement" with scenarios {
+  command = each("payout books", "payout books --dry-run")
+  with_books(() => {
+    result = run_command(command)
+    expect result.exit_code == 2 and result.stdout == "" and result.stderr.contains("ledger.json")
+    expect run_command("start books") == started
+    expect run_command(command) == refusal(1, "nothing has been settled yet")
+    write_file("books/ledger.json", "damaged")
+    expect run_command(command).exit_code == 2 and read_file("books/ledger.json") == "damaged"
+  })
+}
+
+test "a payout whose output is lost is in the history, and isn't sent again" with scenarios {
+  with_earnings(() => {
+    process = start_command("payout books")
+    process.close_output()
+    expect process.wait_for_exit(1m) == 3
+    expect run_command("payout books").exit_code == 0
+    expect_prints("history books", "{first_settlement}\n{first_payout}")
+  })
+}
+
+test "a payout takes turns with other runs" with scenarios {
+  second = each("payout books", "payout books --dry-run", "settle books --on 2026-02-22")
+  with_earnings(() => check_concurrent("payout books", second))
+}
+
+test "whatever fails, a payout is saved whole or not at all" with scenarios {
+  with_earnings(() => check_all_or_nothing("payout books", reads: ["history books"]))
+}

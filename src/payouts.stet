@@ -18,7 +18,15 @@ PayoutError is Shown {
   }
 }
 
-// Returns what to send each partner, as of the last settlement.
+// Records and returns what to send each partner, as of the last settlement. It's safe to repeat,
+// since what's been recorded counts as paid. A payout that sends nothing isn't recorded.
+pub fn pay_out(edit ledger: Ledger, terms: Terms) -> Payout fails PayoutError {
+  payout = preview_payout(ledger, terms)
+  if payout.sends_money() { ledger.add_transfer(:payout(payout)) }
+  payout
+}
+
+// Returns the payout that `pay_out` would make.
 pub fn preview_payout(ledger: Ledger, terms: Terms) -> Payout fails PayoutError {
   payout_under(
     ledger,
@@ -33,6 +41,12 @@ pub fn preview_payout(ledger: Ledger, terms: Terms) -> Payout fails PayoutError 
       ),
     ),
   )
+}
+
+// Whether `pay_out` would record this payout next, under the terms that it went by.
+internal fn is_next_payout(payout: Payout, ledger: Ledger) -> Bool {
+  terms = Map.of(payout.rows.entry_list(), item => (item.key, item.value.terms))
+  payout.sends_money() and payout == (payout_under(ledger, terms) catch _ { return false })
 }
 
 fn payout_under(ledger: Ledger, terms: Map<PartnerId, PayoutTerms>) -> Payout {

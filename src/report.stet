@@ -3,6 +3,7 @@ pub module
 
 import time
 import unicode { Align }
+import ./ledger { Ledger }
 import ./replay { Standing }
 import ./statement { Statement }
 import ./terms { Money }
@@ -46,6 +47,22 @@ pub fn report_payout(payout: Payout, is_dry_run: Bool = false) -> Text {
   remark = if is_dry_run { " (dry run)" } else { "" }
   "Payout of {payout.day}{remark}\n\n"
     + line_up(rows, [:left, :right, :right, :right, :right, :right])
+}
+
+// All that's been recorded, in order, as it was first reported.
+pub fn report_history(ledger: Ledger) -> Text {
+  var reports = List<Text>()
+  for at, statement in ledger.statements {
+    reports.push(report(statement))
+    for transfer in ledger.transfers[at] {
+      match transfer {
+        :by_hand(_) => {}
+        :payout(payout) => reports.push(report_payout(payout))
+      }
+    }
+  }
+
+  reports.join("\n")
 }
 
 // In bytes. If every row were padded to a longer cell, one huge name could fill the memory.

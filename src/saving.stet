@@ -3,6 +3,7 @@ pub module
 
 import json { Json }
 import ./ledger { Ledger, LedgerError }
+import ./payouts { is_next_payout }
 import ./statement { Statement, TooLarge }
 import ./transfer { Transfer }
 
@@ -49,5 +50,6 @@ fn follows(transfer: Transfer, ledger: Ledger) -> Bool {
     // Those that were paid by hand are the first statements, with nothing else between them.
     :by_hand(amounts) => amounts == ledger.statements.last()?.adjustments
       and ledger.transfers.last_items(2) is [[]] | [[:by_hand(_)], []]
+    :payout(payout) => is_next_payout(payout, ledger)
   }
 }

@@ -1,6 +1,7 @@
 import ./books { Rejection }
+import ./payouts { pay_out }
 import ./resettle { settle }
-import ./samples { date, inquiry, payable, sample_books }
+import ./samples { date, inquiry, payable, sample_books, settled_on }
 
 // Has every kind of verdict, and a time with microseconds.
 fn sample_ledger() -> Ledger {
@@ -67,4 +68,39 @@ test "only the first settlements can have been paid by hand, once and in full" {
   expect with_transfers("[],[],[]") fails LedgerError.misplaced_transfers
   lists = each("[],[{second}]", "[{first},{first}],[]", "[{first}],[{first}]")
   expect with_transfers(lists) fails LedgerError.wrong_transfer(_)
+}
+
+// Has one statement, and then a payout of 36.00 to acme and 27.50 to bolt.
+fn paid_out_ledger() -> Ledger {
+  var terms = sample_books().terms, ledger = settled_on("2026-02-01")
+  terms.partners["acme"].holdback_percent = 10
+  _ = pay_out(edit ledger, terms)
+  ledger
+}
+
+test "a payout with any figure changed is refused" {
+  saved = encode_ledger(paid_out_ledger())
+  expect decode_ledger(saved) == paid_out_ledger()
+  (was, now) = each(
+    (`"payout":{"day":"2026-02-01"`, `"payout":{"day":"2026-02-02"`),
+    (`"holdback_percent":10`, `"holdback_percent":0`),
+    (`"minimum_payout":0.00`, `"minimum_payout":30.00`),
+    (`"earned":40.00`, `"earned":41.00`),
+    (`"paid":0.00`, `"paid":1.00`),
+    (`"held":4.00`, `"held":3.99`),
+    (`"amount":36.00`, `"amount":0.00`),
+    (`"balance":4.00`, `"balance":0.00`),
+    (`"bolt":{"terms"`, `"core":{"terms"`),
+  )
+  expect decode_ledger(saved.replace(was, now)) fails LedgerError.wrong_transfer(_)
+}
+
+test "a payout that's repeated, or that sends nothing, is refused" {
+  var ledger = paid_out_ledger()
+  first = copy ledger.transfers[0][0]
+  var terms = sample_books().terms
+  terms.partners["acme"].holdback_percent = 10
+  nothing = pay_out(edit ledger, terms)
+  ledger.add_transfer(each(first, Transfer.payout(nothing)))
+  expect decode_ledger(encode_ledger(ledger)) fails LedgerError.wrong_transfer(_)
 }

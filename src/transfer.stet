@@ -22,12 +22,16 @@ pub data PayoutRow {
 // There's a row for each contract, in order of partner id.
 pub data Payout { day: Date, rows: Map<PartnerId, PayoutRow> }
 
+pub fn Payout.sends_money(self) -> Bool { @rows.any((_, row) => row.amount > 0) }
+
 pub type Transfer =
   | by_hand(Map<PartnerId, Money>)  // The adjustments of a settlement from before payouts.
+  | payout(Payout)
 
 internal fn Transfer.partners(self) -> List<PartnerId> {
   match self {
     :by_hand(amounts) => amounts.keys()
+    :payout(payout) => payout.rows.keys()
   }
 }
 
@@ -35,5 +39,6 @@ internal fn Transfer.partners(self) -> List<PartnerId> {
 pub fn Transfer.amount_for(self, partner: Str) -> Money {
   match self {
     :by_hand(amounts) => amounts.get(partner) else 0
+    :payout(payout) => payout.rows.get(partner)?.amount else 0
   }
 }
