@@ -77,6 +77,11 @@ pub fn Ledger.payment_for(self, id: LeadId) -> Payment? { @entries.get(id)?.stan
 // All that the partner has been sent, less what came back.
 pub fn Ledger.paid_to(self, partner: Str) -> Cents { @paid.get(partner) else 0 }
 
+// A partner is in a settlement if it had a contract then, even with no leads.
+pub fn Ledger.has_partner(self, partner: Str) -> Bool {
+  @statements.any(statement => statement.adjustments.has(partner))
+}
+
 // Whether a statement follows from those before it.
 pub spec fn Ledger.accepts(self, statement: Statement) -> Bool {
   not (@statements.last() is some(last) and statement.day < last.day)

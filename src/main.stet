@@ -8,17 +8,19 @@ import ./folder {
 }
 import ./ledger { Ledger }
 import ./payouts
-import ./report { report, report_history, report_payout }
+import ./report { report, report_history, report_payout, report_refund }
 import ./resettle { FutureDay }
+import ./transfer { RefundAmount, read_refund_amount }
 
 // Resettles payments for sales leads. FOLDER has terms.json, inquiries.csv, rejections.csv and
 // merges.csv, and settlements are saved there in ledger.json.
 type Command =
-  | start(folder: cli.File)          // save an empty ledger, for books that were never settled
-  | settle(folder: cli.File, When)   // issue an adjustment for each partner
+  | start(folder: cli.File)  // save an empty ledger, for books that were never settled
+  | settle(folder: cli.File, When)  // issue an adjustment for each partner
   | preview(folder: cli.File, When)  // print a day's settlement, and save nothing
-  | payout(folder: cli.File, Mode)   // record what to send each partner
-  | history(folder: cli.File)        // print every settlement and payout so far
+  | payout(folder: cli.File, Mode)  // record what to send each partner
+  | refund(folder: cli.File, partner: Text, amount: Amount)  // record money that came back
+  | history(folder: cli.File)  // print every settlement, payout and refund so far
 
 data When {
   on: Date?,  // settle as of this day, and not today in UTC
@@ -26,6 +28,18 @@ data When {
 
 data Mode {
   dry_run: Bool,  // save nothing
+}
+
+data Amount { value: RefundAmount }
+
+Amount is Shown {
+  fn text(self) -> Text { "{@value}" }
+}
+
+Amount is FromText {
+  misfit = "must be positive, with at most two decimals"
+
+  fn read(text: Str) -> Amount? { Amount { value: try read_refund_amount(text) } }
 }
 
 Command is cli.Cli
@@ -47,6 +61,7 @@ fn run(command: Command) -> Text {
     :preview(folder, when) => preview(folder.path(), when.on else today())
     :payout(folder, mode) if mode.dry_run => preview_payout(folder.path())
     :payout(folder, _) => pay_out(folder.path())
+    :refund(folder, partner, amount) => refund(folder.path(), partner, amount.value)
     :history(folder) => report_history(read_ledger(folder.path()))
   }
 }
@@ -84,6 +99,15 @@ fn pay_out(folder: Path) -> Text {
 
 fn preview_payout(folder: Path) -> Text {
   report_payout(payouts.preview_payout(read_ledger(folder), read_terms(folder)), is_dry_run: true)
+}
+
+fn refund(folder: Path, partner: Str, amount: RefundAmount) -> Text {
+  var output = ""
+  change_ledger(folder, (edit ledger) => {
+    output = report_refund(payouts.refund(edit ledger, partner, amount))
+  })
+
+  output
 }
 
 fn main() -> u8 {

@@ -669,7 +669,7 @@ test "a payout is refused for a partner with settled leads and no contract" with
 }
 
 test "there's nothing to pay or show without a ledger, or before a settlement" with scenarios {
-  command = each("payout books", "payout books --dry-run")
+  command = each("payout books", "payout books --dry-run", "refund books acme 1")
   with_books(() => {
     result = run_command(command)
     expect result.exit_code == 2 and result.stdout == "" and result.stderr.contains("ledger.json")
@@ -697,4 +697,54 @@ test "a payout takes turns with other runs" with scenarios {
 
 test "whatever fails, a payout is saved whole or not at all" with scenarios {
   with_earnings(() => check_all_or_nothing("payout books", reads: ["history books"]))
+}
+
+const acme_refund = "Refund of 2026-02-22: 50.00 from acme\n"
+
+test "a refund takes the last settlement's date, and its place in the history" with scenarios {
+  amount = each("50.00", "50.0", "50")
+  with_earnings(() => {
+    pay_out_twice()
+    expect_prints("refund books acme {amount}", acme_refund)
+    third = run_command("settle books").stdout
+    expect run_command("history books").stdout.ends_with("{second_payout}\n{acme_refund}\n{third}")
+  })
+}
+
+test "a refund's amount is positive, with at most two decimals" with scenarios {
+  amount = each("0", "0.00", "-1", "0.001", "1.000", "1e1", "1,00", "ten", ".", "1".repeat(30))
+  with_earnings(() => {
+    expect_prints("payout books", first_payout)
+    saved = read_file("books/ledger.json")
+    result = run_command("refund books acme {amount}")
+    expect result.exit_code == 2 and result.stderr.contains("at most two decimals")
+    expect read_file("books/ledger.json") == saved
+  })
+}
+
+test "a refund is refused for more than was paid, or an unknown partner" with scenarios {
+  with_earnings(() => {
+    expect_prints("payout books", first_payout)
+    saved = read_file("books/ledger.json")
+    expect run_command("refund books acme 108.11")
+      == refusal(1, "the refund is more than partner acme has been paid")
+    expect run_command("refund books Acme 1") == refusal(1, "partner Acme is in no settlement")
+    expect read_file("books/ledger.json") == saved
+  })
+}
+
+test "a refund takes turns with other runs" with scenarios {
+  second = each("refund books acme 100", "payout books", "settle books --on 2026-02-22")
+  with_earnings(() => {
+    expect_prints("payout books", first_payout)
+    check_concurrent("refund books acme 100", second)
+  })
+}
+
+// A second run can't record this one again, since it's more than half of what was paid.
+test "whatever fails, a refund is saved whole or not at all" with scenarios {
+  with_earnings(() => {
+    expect_prints("payout books", first_payout)
+    check_all_or_nothing("refund books acme 100", reads: ["history books"])
+  })
 }

@@ -1,12 +1,17 @@
-// What to send each partner, given all that it has earned and been paid.
+// What to send each partner, given all that it has earned and been paid, and what can come back.
 pub module
 
 import time { Date }
 import ./ledger { Entries, Ledger }
 import ./terms { Money, PartnerId, Terms }
-import ./transfer { Cents, Payout, PayoutRow, PayoutTerms }
+import ./transfer { Cents, Payout, PayoutRow, PayoutTerms, Refund, RefundAmount }
 
-pub type PayoutError = no_settlement | no_contract(PartnerId) | too_large(PartnerId)
+pub type PayoutError =
+  | no_settlement
+  | no_contract(PartnerId)
+  | too_large(PartnerId)
+  | unknown_partner(Text)
+  | more_than_paid(PartnerId)
 
 PayoutError is Shown {
   fn text(self) -> LogLine {
@@ -14,6 +19,8 @@ PayoutError is Shown {
       :no_settlement => "nothing has been settled yet"
       :no_contract(partner) => "partner {partner} has settled leads, but no contract"
       :too_large(partner) => "a total for partner {partner} is too large to count"
+      :unknown_partner(partner) => "partner {partner} is in no settlement"
+      :more_than_paid(partner) => "the refund is more than partner {partner} has been paid"
     }
   }
 }
@@ -50,7 +57,7 @@ internal fn is_next_payout(payout: Payout, ledger: Ledger) -> Bool {
 }
 
 fn payout_under(ledger: Ledger, terms: Map<PartnerId, PayoutTerms>) -> Payout {
-  day = ledger.statements.last()?.day else fail PayoutError.no_settlement
+  day = last_day(ledger)
   earnings = earnings_on(ledger.entries, day)
   for partner, _ in earnings {
     if not terms.has(partner) { fail PayoutError.no_contract(partner) }
@@ -98,3 +105,30 @@ fn row_for(terms: PayoutTerms, earnings: Earnings, paid: Cents) -> PayoutRow? {
 }
 
 fn as_money(cents: Cents) -> Money? { Money.units(try Int.of(cents)) }
+
+// Records money that came back from a partner. Each call records another refund.
+pub fn refund(edit ledger: Ledger, partner: Str, amount: RefundAmount) -> Refund fails PayoutError {
+  next = refund_from(ledger, partner, amount)
+  ledger.add_transfer(:refund(next))
+  next
+}
+
+// Whether `refund` would record this refund next.
+internal fn is_next_refund(saved: Refund, ledger: Ledger) -> Bool {
+  saved == (refund_from(ledger, saved.partner, saved.amount) catch _ { return false })
+}
+
+fn refund_from(ledger: Ledger, partner: Str, amount: RefundAmount) -> Refund {
+  check_partner(ledger, partner)
+  if amount.units > ledger.paid_to(partner) { fail PayoutError.more_than_paid(partner) }
+  Refund { day: last_day(ledger), partner, amount }
+}
+
+internal fn check_partner(ledger: Ledger, partner: Str) {
+  if ledger.statements.is_empty() { fail PayoutError.no_settlement }
+  if not ledger.has_partner(partner) { fail PayoutError.unknown_partner(partner) }
+}
+
+fn last_day(ledger: Ledger) -> Date {
+  ledger.statements.last()?.day else fail PayoutError.no_settlement
+}

@@ -70,3 +70,12 @@ test "a total that's too large refuses the payout, for as long as it's too large
   _ = settle(edit ledger, books, date("2026-02-03"))
   expect preview_payout(ledger, books.terms).rows["acme"].earned.units == Int.max_value()
 }
+
+test "refunds can add up to what was paid, and are sent again if they're still owed" {
+  var ledger = settled_on("2026-02-01")
+  expect refund(edit ledger, "bolt", 0.01) fails :more_than_paid("bolt")
+  _ = pay_out(edit ledger, bolt_terms(0))
+  for _ in 0..2 { _ = refund(edit ledger, "bolt", 13.75) }
+  expect refund(edit ledger, "bolt", 0.01) fails :more_than_paid("bolt")
+  expect pay_out(edit ledger, bolt_terms(0)).rows.values().map(row => row.amount) == [0, 27.50]
+}

@@ -1,4 +1,4 @@
-// Statements and payouts as text for people to read.
+// Statements, payouts and refunds as text for people to read.
 pub module
 
 import time
@@ -7,7 +7,7 @@ import ./ledger { Ledger }
 import ./replay { Standing }
 import ./statement { Statement }
 import ./terms { Money }
-import ./transfer { Payout }
+import ./transfer { Payout, Refund }
 
 pub fn report(statement: Statement) -> Text {
   "Settlement of {statement.day}\n\n{changes_table(statement)}\n{adjustments_table(statement)}"
@@ -49,6 +49,10 @@ pub fn report_payout(payout: Payout, is_dry_run: Bool = false) -> Text {
     + line_up(rows, [:left, :right, :right, :right, :right, :right])
 }
 
+pub fn report_refund(refund: Refund) -> Text {
+  safe_line("Refund of {refund.day}: {refund.amount} from {refund.partner}")
+}
+
 // All that's been recorded, in order, as it was first reported.
 pub fn report_history(ledger: Ledger) -> Text {
   var reports = List<Text>()
@@ -58,12 +62,16 @@ pub fn report_history(ledger: Ledger) -> Text {
       match transfer {
         :by_hand(_) => {}
         :payout(payout) => reports.push(report_payout(payout))
+        :refund(refund) => reports.push(report_refund(refund))
       }
     }
   }
 
   reports.join("\n")
 }
+
+// As in a table, a name in the line can't forge another or control the terminal.
+fn safe_line(line: Text) -> Text { unicode.format_table([[line]], []) }
 
 // In bytes. If every row were padded to a longer cell, one huge name could fill the memory.
 const widest_aligned_cell = 100

@@ -43,6 +43,11 @@ test "a name can't forge a line or control the terminal" {
   expect text.contains("x\u{fffd}acme\u{fffd}")
 }
 
+test "nor can the name in a refund" {
+  expect report_refund(Refund { day: date("2026-02-01"), partner: "x\nacme\u{1b}", amount: 1 })
+    == "Refund of 2026-02-01: 1.00 from x\u{fffd}acme\u{fffd}\n"
+}
+
 test "one long lead id doesn't widen every line" {
   var books = sample_books()
   books.inquiries.push(inquiry("x".repeat(10_000), "acme", "cy", "2026-01-25T09:00:00Z"))

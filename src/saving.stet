@@ -3,7 +3,7 @@ pub module
 
 import json { Json }
 import ./ledger { Ledger, LedgerError }
-import ./payouts { is_next_payout }
+import ./payouts { is_next_payout, is_next_refund }
 import ./statement { Statement, TooLarge }
 import ./transfer { Transfer }
 
@@ -51,5 +51,6 @@ fn follows(transfer: Transfer, ledger: Ledger) -> Bool {
     :by_hand(amounts) => amounts == ledger.statements.last()?.adjustments
       and ledger.transfers.last_items(2) is [[]] | [[:by_hand(_)], []]
     :payout(payout) => is_next_payout(payout, ledger)
+    :refund(refund) => is_next_refund(refund, ledger)
   }
 }

@@ -1,5 +1,5 @@
 import ./books { Rejection }
-import ./payouts { pay_out }
+import ./payouts { pay_out, refund }
 import ./resettle { settle }
 import ./samples { date, inquiry, payable, sample_books, settled_on }
 
@@ -103,4 +103,15 @@ test "a payout that's repeated, or that sends nothing, is refused" {
   nothing = pay_out(edit ledger, terms)
   ledger.add_transfer(each(first, Transfer.payout(nothing)))
   expect decode_ledger(encode_ledger(ledger)) fails LedgerError.wrong_transfer(_)
+}
+
+test "a refund that couldn't have been recorded is refused" {
+  var ledger = paid_out_ledger()
+  _ = refund(edit ledger, "acme", 36)
+  saved = encode_ledger(ledger)
+  expect decode_ledger(saved) == ledger
+  recorded = `{"day":"2026-02-01","partner":"acme","amount":36.00}`
+  (was, now) = each(("02-01", "02-02"), ("acme", "bolt"), ("acme", "core"), ("36.00", "36.01"))
+  damaged = saved.replace(recorded, recorded.replace(was, now))
+  expect decode_ledger(damaged) fails LedgerError.wrong_transfer(_)
 }

@@ -24,14 +24,27 @@ pub data Payout { day: Date, rows: Map<PartnerId, PayoutRow> }
 
 pub fn Payout.sends_money(self) -> Bool { @rows.any((_, row) => row.amount > 0) }
 
+pub type RefundAmount = Money where it > 0
+
+pub fn read_refund_amount(text: Str) -> RefundAmount? {
+  // By itself, Money.read would take 1.000 for 1, and 1e3 for 1000.
+  if (text.cut('.').1 else "").size > 2 or text.lower_ascii().has('e') { return none }
+  RefundAmount.of(try Money.read(text))
+}
+
+// Money that came back, because the partner repaid it or a transfer bounced.
+pub data Refund { day: Date, partner: PartnerId, amount: RefundAmount }
+
 pub type Transfer =
   | by_hand(Map<PartnerId, Money>)  // The adjustments of a settlement from before payouts.
   | payout(Payout)
+  | refund(Refund)
 
 internal fn Transfer.partners(self) -> List<PartnerId> {
   match self {
     :by_hand(amounts) => amounts.keys()
     :payout(payout) => payout.rows.keys()
+    :refund(refund) => [refund.partner]
   }
 }
 
@@ -40,5 +53,6 @@ pub fn Transfer.amount_for(self, partner: Str) -> Money {
   match self {
     :by_hand(amounts) => amounts.get(partner) else 0
     :payout(payout) => payout.rows.get(partner)?.amount else 0
+    :refund(refund) => if refund.partner == partner { -refund.amount } else { 0 }
   }
 }
