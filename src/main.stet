@@ -3,12 +3,13 @@ import cli
 import io
 import system
 import time { Date }
+import ./account { account }
 import ./folder {
   BadFile, NoLedger, change_ledger, read_books, read_ledger, read_terms, start_ledger,
 }
 import ./ledger { Ledger }
 import ./payouts
-import ./report { report, report_history, report_payout, report_refund }
+import ./report { report, report_account, report_history, report_payout, report_refund }
 import ./resettle { FutureDay }
 import ./transfer { RefundAmount, read_refund_amount }
 
@@ -20,6 +21,7 @@ type Command =
   | preview(folder: cli.File, When)  // print a day's settlement, and save nothing
   | payout(folder: cli.File, Mode)  // record what to send each partner
   | refund(folder: cli.File, partner: Text, amount: Amount)  // record money that came back
+  | account(folder: cli.File, partner: Text, Since)  // print what can be sent to one partner
   | history(folder: cli.File)  // print every settlement, payout and refund so far
 
 data When {
@@ -28,6 +30,10 @@ data When {
 
 data Mode {
   dry_run: Bool,  // save nothing
+}
+
+data Since {
+  from: Date?,  // replace the lines before this day with their balance
 }
 
 data Amount { value: RefundAmount }
@@ -45,6 +51,7 @@ Amount is FromText {
 Command is cli.Cli
 Mode is cli.Cli
 When is cli.Cli { on as "--on DATE" }
+Since is cli.Cli { from as "--from DATE" }
 
 // These are the only ways to write a file.
 claim never uses files except [files.read, start_ledger, change_ledger]
@@ -62,6 +69,8 @@ fn run(command: Command) -> Text {
     :payout(folder, mode) if mode.dry_run => preview_payout(folder.path())
     :payout(folder, _) => pay_out(folder.path())
     :refund(folder, partner, amount) => refund(folder.path(), partner, amount.value)
+    :account(folder, partner, since) =>
+      report_account(account(read_ledger(folder.path()), partner, since.from))
     :history(folder) => report_history(read_ledger(folder.path()))
   }
 }

@@ -1,13 +1,14 @@
-// Statements, payouts and refunds as text for people to read.
+// Statements, payouts, refunds and accounts as text for people to read.
 pub module
 
 import time
 import unicode { Align }
+import ./account { Account, Item }
 import ./ledger { Ledger }
 import ./replay { Standing }
 import ./statement { Statement }
 import ./terms { Money }
-import ./transfer { Payout, Refund }
+import ./transfer { Cents, Payout, Refund }
 
 pub fn report(statement: Statement) -> Text {
   "Settlement of {statement.day}\n\n{changes_table(statement)}\n{adjustments_table(statement)}"
@@ -68,6 +69,34 @@ pub fn report_history(ledger: Ledger) -> Text {
   }
 
   reports.join("\n")
+}
+
+pub fn report_account(account: Account) -> Text {
+  var rows: List<List<Text>> = [["Date", "Lead", "Amount", "Balance", "Note"]]
+  for line in account.lines {
+    lead = if line.item is :lead(id, _) { id } else { "" }
+    sign = if line.amount > 0 { "+" } else { "" }
+    amount = if line.item is :brought_forward { "" } else { "{sign}{money_text(line.amount)}" }
+    rows.push(["{line.day}", lead, amount, money_text(line.balance), note(line.item)])
+  }
+
+  safe_line("Account of {account.partner}") + "\n" + line_up(rows, [:left, :left, :right, :right])
+}
+
+fn note(item: Item) -> Text {
+  match item {
+    :lead(_, now) => describe(now)
+    :by_hand => "paid by hand"
+    :payout => "payout"
+    :refund => "refund"
+    :brought_forward => "brought forward"
+  }
+}
+
+// As Money would print it.
+fn money_text(cents: Cents) -> Text {
+  sign = if cents < 0 { "-" } else { "" }
+  "{sign}{(cents / 100).abs()}.{Int(cents % 100).abs().zero_pad(2)}"
 }
 
 // As in a table, a name in the line can't forge another or control the terminal.

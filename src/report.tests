@@ -43,7 +43,9 @@ test "a name can't forge a line or control the terminal" {
   expect text.contains("x\u{fffd}acme\u{fffd}")
 }
 
-test "nor can the name in a refund" {
+test "nor can the name in a refund or an account" {
+  expect report_account(Account { partner: "x\nacme", lines: [] })
+    .starts_with("Account of x\u{fffd}acme\n")
   expect report_refund(Refund { day: date("2026-02-01"), partner: "x\nacme\u{1b}", amount: 1 })
     == "Refund of 2026-02-01: 1.00 from x\u{fffd}acme\u{fffd}\n"
 }
@@ -90,4 +92,8 @@ test "a line has its own names whole, and doesn't grow with those of others" (se
   parts = text.split_text("\n\n").list()
   expect_lines(parts[1], names)
   expect_lines(parts[2], names.map(row => copy row[1..2]))
+}
+
+test "cents are written as Money is" (cents: Int) {
+  expect money_text(cents) == "{Money.units(cents)}"
 }
