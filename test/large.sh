@@ -1,5 +1,5 @@
 #!/bin/sh
-# Settles a year of inquiries, and then a cascade that runs through all of them.
+# Settles a year of inquiries, and then a cascade that runs through all of them, with payouts.
 set -eu
 
 count=${1:-200000}
@@ -44,12 +44,29 @@ expect_total() {
   [ "$total" = "$2" ] || { echo "$1: expected a total of $2, but got $total"; exit 1; }
 }
 
+# Pays out, and checks the sum of what's sent.
+expect_payout() {
+  "$PROGRAM" payout books > out
+  total=$(awk '/^p[0-9]+ / { sum += $5 } END { printf "%d", sum }' out)
+  [ "$total" = "$1" ] || { echo "expected a payout of $1, but got $total"; exit 1; }
+}
+
 capped=$((100 * 12 * 10 * 2))  # What the odd partners earn when each of their months is full.
 expect_total 2026-01-01 "$count"
+expect_payout "$count"
+expect_payout 0
 expect_total 2026-01-10 $((capped - count))
+expect_payout "$capped"  # What the even partners now owe doesn't come out of it.
 expect_total 2026-01-20 $((2 - capped))
 
 "$PROGRAM" preview books --on 2200-01-01 > out
 grep -qx 'No lead has changed.' out
 "$PROGRAM" history books > out
 test "$(grep -c '^Settlement of' out)" = 3
+test "$(grep -c '^Payout of' out)" = 2
+
+# Partner p2 was paid for leads that were all rejected, and gives it back.
+"$PROGRAM" refund books p2 $((count / 100)) > out
+"$PROGRAM" account books p2 > out
+test "$(wc -l < out)" -eq $((3 + count / 100 + 2))
+tail -n 1 out | grep -q ' 0.00  refund$'

@@ -10,8 +10,11 @@ stet add "$library" sales/resettle
 cat > src/main.stet <<'END'
 import time { Date }
 import sales/resettle { settle }
+import sales/resettle/account { account }
 import sales/resettle/books { Books, Inquiry, Rejection }
 import sales/resettle/ledger { Ledger }
+import sales/resettle/payouts { pay_out, refund }
+import sales/resettle/report { report_account }
 import sales/resettle/terms { Contract, Terms }
 
 fn main() {
@@ -26,12 +29,19 @@ fn main() {
 
   var ledger = Ledger.new()
   paid = settle(edit ledger, books, day)
+  payout = pay_out(edit ledger, books.terms)
   books.rejections.push(Rejection { lead: "A1", on: day })
   taken_back = settle(edit ledger, books, day)
   Console.print("{paid.adjustments["acme"]} {taken_back.adjustments["acme"]}")
+  _ = refund(edit ledger, "acme", 15)
+  Console.print("{payout.rows["acme"].amount} {ledger.paid_to("acme")}")
+  Console.print(report_account(account(ledger, "acme")))
 }
 END
-test "$(stet run src/main.stet)" = "40.00 -40.00"
+stet run src/main.stet > printed
+test "$(head -n 1 printed)" = "40.00 -40.00"
+grep -qx '40.00 2500' printed
+grep -qx '2026-01-05  *+15.00  *-25.00  refund' printed
 
 # Only `settle` holds a statement to the books, so a caller can't record one that it previewed.
 cat > src/main.stet <<'END'

@@ -24,6 +24,18 @@ for run in $runs; do wait "$run"; done
 test "$(cat first.* | grep -cx 'acme  *+120.00')" = 1
 test "$(cat first.* | grep -cx 'acme  *0.00')" = 3
 
+# Nor do several payouts at once send anything twice.
+runs=
+for run in 1 2 3 4; do
+  "$PROGRAM" payout books > "payout.$run" &
+  runs="$runs $!"
+done
+for run in $runs; do wait "$run"; done
+test "$(cat payout.* | awk '$1 == "acme" { sum += $5 } END { print sum }')" = 120
+"$PROGRAM" account books bolt > account
+test "$(grep -c ' payout$' account)" = 1
+grep -q "duplicate of another partner's lead" account
+
 "$PROGRAM" preview books --on 2026-02-15 > second
 grep -qx 'acme  *-80.00' second
 grep -qx 'bolt  *-2.50' second
