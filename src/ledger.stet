@@ -7,7 +7,7 @@ import ./lead { LeadId, Payment }
 import ./replay { Standing }
 import ./statement { Change, Statement, TooLarge, add_up, cents_gained, totals_fit }
 import ./terms { PartnerId }
-import ./transfer { Cents, Transfer }
+import ./transfer { Cents, Transfer, cents_moved }
 
 pub data Entry { partner: PartnerId, received: Arrival, standing: Standing }
 pub type Entries = Map<LeadId, Entry>
@@ -21,6 +21,11 @@ pub type Ledger {
 }
   claim @transfers.size == @statements.size
 
+  // What a partner has been paid is just what its transfers add up to.
+  claim every partner: PartnerId {
+    (@paid.get(partner) else 0) == @transfers.sum(list => cents_moved(list, partner))
+  }
+
   // A partner's adjustments add up to the payments that stand.
   claim every partner: PartnerId {
     cents_paid(@entries, partner) == @statements.sum(issued => cents_adjusted(issued, partner))
@@ -30,11 +35,11 @@ pub type Ledger {
   claim every i in 1..@statements.size { @statements[i - 1].day <= @statements[i].day }
 
 pub spec fn cents_paid(entries: Entries, partner: PartnerId) -> Int {
-  entries.values().sum(entry => if entry.partner == partner {
-    entry.standing.payment?.amount.units else 0
-  } else {
-    0
-  })
+  entries.values().sum(entry => cents_for(entry, partner))
+}
+
+pub spec fn cents_for(entry: Entry, partner: PartnerId) -> Int {
+  if entry.partner == partner { entry.standing.payment?.amount.units else 0 } else { 0 }
 }
 
 pub spec fn cents_adjusted(statement: Statement, partner: PartnerId) -> Int {
@@ -75,7 +80,13 @@ pub fn Ledger.new() -> Ledger { Ledger {} }
 pub fn Ledger.payment_for(self, id: LeadId) -> Payment? { @entries.get(id)?.standing.payment }
 
 // All that the partner has been sent, less what came back.
-pub fn Ledger.paid_to(self, partner: Str) -> Cents { @paid.get(partner) else 0 }
+pub fn Ledger.paid_to(self, partner: Str) -> Cents {
+  claim every id: PartnerId {
+    if id == partner { result == @transfers.sum(list => cents_moved(list, id)) }
+  }
+
+  @paid.get(partner) else 0
+}
 
 // A partner is in a settlement if it had a contract then, even with no leads.
 pub fn Ledger.has_partner(self, partner: Str) -> Bool {
@@ -102,6 +113,7 @@ internal fn Ledger.record(edit self, take statement: Statement) fails LedgerErro
   claim succeeds == (old self).accepts(old statement)
   claim if fails { identical(self, old self) }
   claim if succeeds { identical(@statements, old @statements + [old statement]) }
+  claim if succeeds { identical(@transfers, old @transfers + [[]]) }
   claim if succeeds { leads_to(old @entries, (old statement).changes, @entries) }
 
   // A payment past its deadline is never taken back, whatever the statement says.
@@ -132,7 +144,21 @@ internal fn Ledger.record(edit self, take statement: Statement) fails LedgerErro
 internal fn Ledger.add_transfer(edit self, take transfer: Transfer) {
   require not @statements.is_empty()
 
-  for partner in transfer.partners() {
+  claim identical(@entries, old @entries) and identical(@statements, old @statements)
+  claim every partner: PartnerId {
+    @transfers.sum(list => cents_moved(list, partner))
+      == (old @transfers).sum(list => cents_moved(list, partner))
+        + (old transfer).amount_for(partner).units
+  }
+
+  partners = transfer.partners()
+  for at, partner in partners {
+    invariant every other: PartnerId {
+      (@paid.get(other) else 0)
+        == ((old @paid).get(other) else 0)
+          + if partners[..at].has(other) { transfer.amount_for(other).units } else { 0 }
+    }
+
     @paid.get_or_insert(partner, 0) += transfer.amount_for(partner).units
   }
 

@@ -2,7 +2,8 @@
 pub module
 
 import time { Date }
-import ./ledger { Entries, Ledger }
+import ./ledger { Entries, Ledger, cents_for, cents_paid }
+import ./payout_rules as rules
 import ./terms { Money, PartnerId, Terms }
 import ./transfer { Cents, Payout, PayoutRow, PayoutTerms, Refund, RefundAmount }
 
@@ -28,6 +29,43 @@ PayoutError is Shown {
 // Records and returns what to send each partner, as of the last settlement. It's safe to repeat,
 // since what's been recorded counts as paid. A payout that sends nothing isn't recorded.
 pub fn pay_out(edit ledger: Ledger, terms: Terms) -> Payout fails PayoutError {
+  claim if rules.can_pay_out(old ledger, terms) {
+    succeeds or fails PayoutError.too_large(_)
+  } else {
+    fails
+  }
+
+  claim if fails PayoutError.too_large(partner) {
+    not rules.can_count(rules.earned(ledger, partner), rules.paid(ledger, partner))
+  }
+
+  claim if succeeds { rules.is_right_payout(result, old ledger, terms) }
+  claim if fails or not result.sends_money() { identical(ledger, old ledger) }
+  claim identical(ledger.entries, (old ledger).entries)
+    and identical(ledger.statements, (old ledger).statements)
+  claim if succeeds {
+    every partner: PartnerId {
+      rules.paid(ledger, partner)
+        == rules.paid(old ledger, partner) + (result.rows.get(partner)?.amount.units else 0)
+    }
+  }
+
+  // Rule 9. Nothing that's held, or wasn't earned, is sent, and a second payout sends nothing.
+  claim if succeeds {
+    every partner, contract in terms.partners {
+      if rules.paid(ledger, partner) != rules.paid(old ledger, partner) {
+        100 * (rules.earned(ledger, partner) - rules.paid(ledger, partner))
+          >= contract.holdback_percent * rules.open_total(ledger.entries, partner, result.day)
+      }
+    }
+  }
+
+  claim if succeeds {
+    every again: Payout {
+      if rules.is_right_payout(again, ledger, terms) { not again.sends_money() }
+    }
+  }
+
   payout = preview_payout(ledger, terms)
   if payout.sends_money() { ledger.add_transfer(:payout(payout)) }
   payout
@@ -35,6 +73,18 @@ pub fn pay_out(edit ledger: Ledger, terms: Terms) -> Payout fails PayoutError {
 
 // Returns the payout that `pay_out` would make.
 pub fn preview_payout(ledger: Ledger, terms: Terms) -> Payout fails PayoutError {
+  claim if rules.can_pay_out(ledger, terms) {
+    succeeds or fails PayoutError.too_large(_)
+  } else {
+    fails
+  }
+
+  claim if fails PayoutError.too_large(partner) {
+    not rules.can_count(rules.earned(ledger, partner), rules.paid(ledger, partner))
+  }
+
+  claim if succeeds { rules.is_right_payout(result, ledger, terms) }
+
   payout_under(
     ledger,
     Map.of(
@@ -57,6 +107,33 @@ internal fn is_next_payout(payout: Payout, ledger: Ledger) -> Bool {
 }
 
 fn payout_under(ledger: Ledger, terms: Map<PartnerId, PayoutTerms>) -> Payout {
+  claim if not ledger.statements.is_empty()
+      and every _, entry in ledger.entries { terms.has(entry.partner) } {
+    succeeds or fails PayoutError.too_large(_)
+  } else {
+    fails
+  }
+
+  claim if fails PayoutError.too_large(partner) {
+    not rules.can_count(rules.earned(ledger, partner), rules.paid(ledger, partner))
+  }
+
+  claim if succeeds { ledger.statements.last()?.day == result.day }
+  claim if succeeds {
+    every partner: PartnerId { result.rows.get(partner)?.terms == terms.get(partner) }
+  }
+
+  claim if succeeds {
+    every partner, row in result.rows {
+      rules.is_right_row(
+        row,
+        rules.earned(ledger, partner),
+        rules.paid(ledger, partner),
+        rules.open_total(ledger.entries, partner, result.day),
+      )
+    }
+  }
+
   day = last_day(ledger)
   earnings = earnings_on(ledger.entries, day)
   for partner, _ in earnings {
@@ -78,8 +155,34 @@ data Earnings { all: Cents = 0, open: Cents = 0 }
 
 // Returns the earnings of each partner that has a settled lead.
 fn earnings_on(entries: Entries, day: Date) -> Map<PartnerId, Earnings> {
+  claim every partner: PartnerId {
+    result.has(partner) == entries.values().any(entry => entry.partner == partner)
+  }
+
+  claim every partner: PartnerId {
+    (result.get(partner)?.all else 0) == cents_paid(entries, partner)
+      and (result.get(partner)?.open else 0) == rules.open_total(entries, partner, day)
+  }
+
+  claim every _, totals in result { 0 <= totals.open <= totals.all }
+
   var earnings = Map<PartnerId, Earnings>()
   for _, entry in entries {
+    spec done = entries.values()[..entries.size - _rest.size()]
+
+    invariant every partner: PartnerId {
+      earnings.has(partner) == done.any(earlier => earlier.partner == partner)
+    }
+
+    invariant every partner: PartnerId {
+      (earnings.get(partner)?.all else 0) == done.sum(earlier => cents_for(earlier, partner))
+    }
+
+    invariant every partner: PartnerId {
+      (earnings.get(partner)?.open else 0)
+        == done.sum(earlier => rules.open_cents(earlier, partner, day))
+    }
+
     edit totals = earnings.get_or_insert(entry.partner, Earnings {})
     payment = entry.standing.payment else continue
     totals.all += payment.amount.units
@@ -91,6 +194,14 @@ fn earnings_on(entries: Entries, day: Date) -> Map<PartnerId, Earnings> {
 
 // Returns none if a figure is more than Money can hold.
 fn row_for(terms: PayoutTerms, earnings: Earnings, paid: Cents) -> PayoutRow? {
+  claim if result is some(row) {
+    row.terms == terms and rules.is_right_row(row, earnings.all, paid, earnings.open)
+  }
+
+  claim if 0 <= earnings.open <= earnings.all and rules.can_count(earnings.all, paid) {
+    result is not none
+  }
+
   held = (earnings.open * terms.holdback_percent + 99).floor_div(100)
   due = earnings.all - paid - held
   amount = if due >= terms.minimum_payout.units { due } else { 0 }
@@ -108,6 +219,18 @@ fn as_money(cents: Cents) -> Money? { Money.units(try Int.of(cents)) }
 
 // Records money that came back from a partner. Each call records another refund.
 pub fn refund(edit ledger: Ledger, partner: Str, amount: RefundAmount) -> Refund fails PayoutError {
+  claim succeeds
+    == ((old ledger).has_partner(partner) and amount.units <= (old ledger).paid_to(partner))
+  claim if fails { identical(ledger, old ledger) }
+  claim identical(ledger.entries, (old ledger).entries)
+    and identical(ledger.statements, (old ledger).statements)
+  claim if succeeds {
+    every id: PartnerId {
+      rules.paid(ledger, id)
+        == rules.paid(old ledger, id) - if id == partner { amount.units } else { 0 }
+    }
+  }
+
   next = refund_from(ledger, partner, amount)
   ledger.add_transfer(:refund(next))
   next

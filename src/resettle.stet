@@ -9,6 +9,7 @@ import ./caps { Caps, final_count }
 import ./facts
 import ./lead { Lead, LeadId, PartnerMonth, is_in_order, share_period }
 import ./ledger { Entries, Entry, Ledger, LedgerError, alters_final_payment, leads_to }
+import ./payout_rules
 import ./replay { Standing, payment_count, replay }
 import ./rules
 import ./statement { Change, Statement, TooLarge, add_up }
@@ -56,6 +57,11 @@ pub fn settle(edit ledger: Ledger, books: Books, day: Date, today: Date? = none)
   }
 
   claim if fails { identical(ledger, old ledger) }
+
+  // A settlement doesn't count as paid until it's paid out.
+  claim every partner: PartnerId {
+    payout_rules.paid(ledger, partner) == payout_rules.paid(old ledger, partner)
+  }
 
   // No choice of `day` takes back a payment that's past dispute today.
   claim rules.keeps_final_payments((old ledger).entries, ledger.entries, today else day)

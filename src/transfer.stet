@@ -41,6 +41,9 @@ pub type Transfer =
   | refund(Refund)
 
 internal fn Transfer.partners(self) -> List<PartnerId> {
+  claim result.all_distinct(partner => partner)
+  claim every partner: PartnerId { result.has(partner) or @amount_for(partner) == 0 }
+
   match self {
     :by_hand(amounts) => amounts.keys()
     :payout(payout) => payout.rows.keys()
@@ -55,4 +58,8 @@ pub fn Transfer.amount_for(self, partner: Str) -> Money {
     :payout(payout) => payout.rows.get(partner)?.amount else 0
     :refund(refund) => if refund.partner == partner { -refund.amount } else { 0 }
   }
+}
+
+pub spec fn cents_moved(transfers: [Transfer], partner: PartnerId) -> Int {
+  transfers.sum(transfer => transfer.amount_for(partner).units)
 }
