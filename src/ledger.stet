@@ -34,12 +34,37 @@ pub type Ledger {
   // Time never goes back, so a payment that's past dispute stays so.
   claim every i in 1..@statements.size { @statements[i - 1].day <= @statements[i].day }
 
+  // What a partner has earned for good never shrinks, and is part of what it has earned.
+  claim every method {
+    every partner: PartnerId {
+      (old self).cents_for_good(partner)
+        <= @cents_for_good(partner)
+        <= cents_paid(@entries, partner)
+    }
+  }
+
+// What the partner has earned that's past dispute as of the last settlement.
+pub spec fn Ledger.cents_for_good(self, partner: PartnerId) -> Int {
+  last = @statements.last() else return 0
+  cents_final(@entries, partner, last.day)
+}
+
 pub spec fn cents_paid(entries: Entries, partner: PartnerId) -> Int {
   entries.values().sum(entry => cents_for(entry, partner))
 }
 
 pub spec fn cents_for(entry: Entry, partner: PartnerId) -> Int {
   if entry.partner == partner { entry.standing.payment?.amount.units else 0 } else { 0 }
+}
+
+// The total of the partner's payments that are past dispute on `day`.
+pub spec fn cents_final(entries: Entries, partner: PartnerId, day: Date) -> Int {
+  entries.values()
+    .sum(entry => if entry.standing.payment is some(payment) and payment.deadline < day {
+      cents_for(entry, partner)
+    } else {
+      0
+    })
 }
 
 pub spec fn cents_adjusted(statement: Statement, partner: PartnerId) -> Int {
@@ -135,6 +160,10 @@ internal fn Ledger.record(edit self, take statement: Statement) fails LedgerErro
     fail LedgerError.wrong_adjustments(statement.day)
   }
 
+  prove every partner: PartnerId {
+    @cents_for_good(partner) <= cents_final(@entries, partner, statement.day)
+  }
+
   apply(edit @entries, statement.changes)
   @statements.push(statement)
   @transfers.push([])
@@ -199,7 +228,23 @@ fn apply(edit entries: Entries, changes: Map<LeadId, Change>) {
       == cents_paid(old entries, partner) + cents_gained(changes.values(), partner)
   }
 
+  claim every day: Date {
+    if every _, change in changes { not alters_final_payment(change, day) } {
+      every partner: PartnerId {
+        cents_final(entries, partner, day) >= cents_final(old entries, partner, day)
+      }
+    }
+  }
+
   for id, change in changes {
+    invariant every day: Date {
+      if every _, each in changes { not alters_final_payment(each, day) } {
+        every partner: PartnerId {
+          cents_final(entries, partner, day) >= cents_final(old entries, partner, day)
+        }
+      }
+    }
+
     invariant every other: LeadId {
       entries.get(other)
         == if not _rest.has(other) and changes.get(other) is some(done) {

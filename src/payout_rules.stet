@@ -1,6 +1,6 @@
 // What the figures of a payout mean, in terms of the ledger's records. Only claims use these.
 import time { Date }
-import ./ledger { Entries, Entry, Ledger, cents_adjusted }
+import ./ledger { Entries, Entry, Ledger, cents_adjusted, cents_final, cents_paid }
 import ./terms { PartnerId, Terms }
 import ./transfer { Payout, PayoutRow, cents_moved }
 
@@ -63,4 +63,9 @@ pub spec fn can_pay_out(ledger: Ledger, terms: Terms) -> Bool {
 // Whether Earned and Paid are both amounts that a payout can count.
 pub spec fn can_count(earned: Int, paid: Int) -> Bool {
   earned <= Int.max_value() and 0 <= paid <= Int.max_value()
+}
+
+pub proof fn payments_are_open_or_final(entries: Entries, partner: PartnerId, day: Date) {
+  claim cents_paid(entries, partner)
+    == open_total(entries, partner, day) + cents_final(entries, partner, day)
 }

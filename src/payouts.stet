@@ -66,7 +66,22 @@ pub fn pay_out(edit ledger: Ledger, terms: Terms) -> Payout fails PayoutError {
     }
   }
 
+  // Rule 10. Ledger claims that what's been earned for good is never lost.
+  claim every partner, contract in terms.partners {
+    if contract.holdback_percent == 100
+        and rules.paid(ledger, partner) != rules.paid(old ledger, partner) {
+      rules.paid(ledger, partner) <= ledger.cents_for_good(partner)
+    }
+  }
+
   payout = preview_payout(ledger, terms)
+  prove every partner: PartnerId {
+    ledger.cents_for_good(partner)
+      == rules.earned(ledger, partner) - rules.open_total(ledger.entries, partner, payout.day)
+  } by {
+    rules.payments_are_open_or_final(ledger.entries, partner, payout.day)
+  }
+
   if payout.sends_money() { ledger.add_transfer(:payout(payout)) }
   payout
 }
