@@ -3,13 +3,15 @@ pub module
 
 import time { Date }
 import ./lead { LeadId }
-import ./ledger { Entries, Ledger }
+import ./ledger { Entries, Ledger, cents_adjusted }
+import ./payout_rules as rules
 import ./payouts { PayoutError, check_partner }
 import ./replay { Standing }
-import ./statement { Statement }
-import ./transfer { Cents, Transfer }
+import ./statement { Statement, cents_gained }
+import ./terms { PartnerId }
+import ./transfer { Cents, Transfer, cents_moved }
 
-pub data Account { partner: Text, lines: List<Line> }
+pub data Account { partner: PartnerId, lines: List<Line> }
 
 // `balance` is what the company owes the partner after this line.
 pub data Line { day: Date, item: Item, amount: Cents, balance: Cents }
@@ -22,19 +24,76 @@ pub const hidden_lead: LeadId = "another partner's lead"
 // Returns the partner's lead changes, payouts and refunds, in the order that they were recorded.
 // Those from before `from` are replaced by one line.
 pub fn account(ledger: Ledger, partner: Str, from: Date? = none) -> Account fails PayoutError {
+  claim succeeds == ledger.has_partner(partner)
+  claim if succeeds { result.partner == partner }
+
+  // Rule 11. It names no other partner's lead, and it ends on the true balance.
+  claim if succeeds {
+    names_only_own_leads(result.lines, ledger.entries, result.partner)
+  }
+
+  claim if succeeds {
+    (result.lines.last()?.balance else 0)
+      == rules.earned(ledger, result.partner) - rules.paid(ledger, result.partner)
+  }
+
   check_partner(ledger, partner)
+  lines = all_lines(ledger, partner)
+  Account { partner, lines: if from is some(day) { bring_forward(lines, day) } else { lines } }
+}
+
+spec fn names_only_own_leads(lines: [Line], entries: Entries, partner: PartnerId) -> Bool {
+  every line in lines {
+    if line.item is :lead(id, now) {
+      entries.get(id)?.partner == partner
+        and if now.verdict is :duplicate(of) {
+          of == hidden_lead or entries.get(of)?.partner == partner
+        } else {
+          true
+        }
+    }
+  }
+}
+
+fn all_lines(ledger: Ledger, partner: PartnerId) -> List<Line> {
+  claim names_only_own_leads(result, ledger.entries, partner)
+  claim balance_after(result) == rules.earned(ledger, partner) - rules.paid(ledger, partner)
+
   var lines = List<Line>()
   for at, statement in ledger.statements {
+    invariant names_only_own_leads(lines, ledger.entries, partner)
+    invariant balance_after(lines)
+      == ledger.statements[..at].sum(issued => cents_adjusted(issued, partner))
+        - ledger.transfers[..at].sum(list => cents_moved(list, partner))
+
     add_changes(edit lines, statement, ledger.entries, partner)
     add_transfers(edit lines, ledger.transfers[at], statement.day, partner)
   }
 
-  if from is some(day) { lines = bring_forward(lines, day) }
-  Account { partner, lines }
+  lines
 }
 
-fn add_changes(edit lines: List<Line>, statement: Statement, entries: Entries, partner: Str) {
+fn add_changes(edit lines: List<Line>, statement: Statement, entries: Entries, partner: PartnerId) {
+  proved require every id, change in statement.changes {
+    entries.get(id)?.partner == change.partner
+  }
+
+  claim if names_only_own_leads(old lines, entries, partner) {
+    names_only_own_leads(lines, entries, partner)
+  }
+
+  claim balance_after(lines)
+    == balance_after(old lines) + cents_gained(statement.changes.values(), partner)
+
   for id, change in statement.changes {
+    invariant if names_only_own_leads(old lines, entries, partner) {
+      names_only_own_leads(lines, entries, partner)
+    }
+
+    invariant balance_after(lines)
+      == balance_after(old lines)
+        + cents_gained(statement.changes.values()[..statement.changes.size - _rest.size()], partner)
+
     if change.partner != partner { continue }
     item = Item.lead(id, as_seen_by(partner, change.now, entries))
     add_line(edit lines, statement.day, item, change.amount().units)
@@ -47,8 +106,15 @@ fn as_seen_by(partner: Str, standing: Standing, entries: Entries) -> Standing {
   Standing { ..standing, verdict: :duplicate(hidden_lead) }
 }
 
-fn add_transfers(edit lines: List<Line>, transfers: [Transfer], day: Date, partner: Str) {
-  for transfer in transfers {
+fn add_transfers(edit lines: List<Line>, transfers: [Transfer], day: Date, partner: PartnerId) {
+  claim every line in lines { line.item is not :lead(_, _) or (old lines).has(line) }
+  claim balance_after(lines) == balance_after(old lines) - cents_moved(transfers, partner)
+
+  for at, transfer in transfers {
+    invariant every line in lines { line.item is not :lead(_, _) or (old lines).has(line) }
+    invariant balance_after(lines)
+      == balance_after(old lines) - cents_moved(transfers[..at], partner)
+
     sent: Cents = transfer.amount_for(partner).units
     if sent != 0 { add_line(edit lines, day, item_for(transfer), -sent) }
   }

@@ -31,6 +31,17 @@ pub type Ledger {
     cents_paid(@entries, partner) == @statements.sum(issued => cents_adjusted(issued, partner))
   }
 
+  // Each adjustment is the total of its partner's changes, and a lead never changes partner.
+  claim every issued in @statements {
+    every partner: PartnerId {
+      cents_adjusted(issued, partner) == cents_gained(issued.changes.values(), partner)
+    }
+  }
+
+  claim every issued in @statements {
+    every id, change in issued.changes { @entries.get(id)?.partner == change.partner }
+  }
+
   // Time never goes back, so a payment that's past dispute stays so.
   claim every i in 1..@statements.size { @statements[i - 1].day <= @statements[i].day }
 
