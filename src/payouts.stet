@@ -156,7 +156,13 @@ fn payout_under(ledger: Ledger, terms: Map<PartnerId, PayoutTerms>) -> Payout {
   }
 
   var rows = Map<PartnerId, PayoutRow>()
-  for partner in terms.keys().sorted() {
+  partners = terms.keys().sorted()
+  for at, partner in partners {
+    // The proof is much slower without this.
+    invariant every other: PartnerId {
+      rows.get(other)?.terms == if partners[..at].has(other) { terms.get(other) } else { none }
+    }
+
     totals = earnings.get(partner) else Earnings {}
     rows[partner] = row_for(terms[partner], totals, ledger.paid_to(partner))
       else fail PayoutError.too_large(partner)
