@@ -4,7 +4,7 @@ pub module
 import time { Date }
 import ./ledger { Entries, Ledger, cents_for, cents_paid }
 import ./payout_rules as rules
-import ./terms { Money, PartnerId, Terms }
+import ./terms { Contract, Money, PartnerId, Terms }
 import ./transfer { Cents, Payout, PayoutRow, PayoutTerms, Refund, RefundAmount }
 
 pub type PayoutError =
@@ -100,19 +100,15 @@ pub fn preview_payout(ledger: Ledger, terms: Terms) -> Payout fails PayoutError 
 
   claim if succeeds { rules.is_right_payout(result, ledger, terms) }
 
-  payout_under(
-    ledger,
-    Map.of(
-      terms.partners.entry_list(),
-      item => (
-        item.key,
-        PayoutTerms {
-          holdback_percent: item.value.holdback_percent,
-          minimum_payout: item.value.minimum_payout,
-        },
-      ),
-    ),
-  )
+  contracts = terms.partners.entry_list()
+  payout_under(ledger, Map.of(contracts, item => (item.key, payout_terms(item.value))))
+}
+
+fn payout_terms(contract: Contract) -> PayoutTerms {
+  PayoutTerms {
+    holdback_percent: contract.holdback_percent,
+    minimum_payout: contract.minimum_payout,
+  }
 }
 
 // Whether `pay_out` would record this payout next, under the terms that it went by.
