@@ -3,8 +3,8 @@
 A library, and a small command, that resettle what partners are paid for sales leads. Each
 settlement replays every inquiry under the partners' prices, monthly caps and dispute deadlines, with
 the rejections and merges known by then. It finds which leads lose or gain a payment, and issues an
-adjustment for each partner. [NOTES.md](NOTES.md) has the rules, and the choices made where the spec
-is silent.
+adjustment for each partner. It then works out what to pay each one, and keeps its account.
+[NOTES.md](NOTES.md) has the rules, and the choices made where the spec is silent.
 
 ## The command
 
@@ -32,19 +32,19 @@ payable, and pushes B2 over bolt's cap:
 The company owes a positive adjustment, and is owed a negative one. Without `--on`, the day is today.
 `preview` saves nothing, and shows any day as if it were today. `settle` refuses a day in the future,
 and an earlier one that would change a payment whose deadline has since passed, as this one would.
-`history FOLDER` prints every settlement. `start FOLDER` saves an empty ledger, for books that have
-never been settled. It refuses if there's a ledger.json already, even a damaged one.
+`history FOLDER` prints every settlement, payout and refund. `start FOLDER` saves an empty ledger, for
+books that have never been settled. It refuses if there's a ledger.json already, even a damaged one.
 
 **Dating a settlement back shortens the time to dispute,** since that runs from the date given with
 `--on`. If it's dated far enough back, its payments are final at once.
 
 | File in the folder | What it holds |
 |-|-|
-| terms.json | `exclusion_days`, and each partner's `dispute_days`, `prices` and optional `caps`. A price or a cap holds from its date or month until the next, and a cap of `null` lifts it |
+| terms.json | `exclusion_days`, and each partner's `dispute_days`, `prices`, and optional `caps`, `holdback_percent` and `minimum_payout`. A price or a cap holds from its date or month until the next, and a cap of `null` lifts it |
 | inquiries.csv | `lead,partner,prospect,received`, where `received` is an RFC 3339 time |
 | rejections.csv | `lead,on` |
 | merges.csv | `lead,same_as,on`, naming two leads from one prospect |
-| ledger.json | Every statement so far. `start` creates it, and `settle` adds to it. Without it, `settle` refuses, and `preview` shows a first settlement. If it's lost, restore it, since a new one would pay every lead afresh |
+| ledger.json | Every statement, payout and refund so far. `start` creates it, and `settle`, `payout` and `refund` add to it. Without it, those and `account` refuse, and `preview` shows a first settlement. If it's lost, restore it, since a new one would pay every lead afresh |
 
 `exclusion_days` is a number or a schedule, and each length is at least 1.
 - **To change the period from now on, use a schedule,** such as `{"2026-01-01": 30, "2026-02-01":
@@ -65,9 +65,60 @@ To erase an address, give all of that prospect's rows one new key of their own, 
 If you miss a row, its duplicate can become payable, and if you reuse a key, two prospects become
 one.
 
-The exit code is 1 if a settlement or a `start` is refused, 2 for a bad argument or a file that's
-missing or can't be read or saved, and 3 if the output was lost. A million inquiries take about 5
-seconds and 2 GB to settle.
+The exit code is 1 if a command is refused, 2 for a bad argument or a file that's missing or can't be
+read or saved, and 3 if the output was lost. A million inquiries take about 5 seconds and 2 GB to
+settle or pay out. Each recorded payout is checked whenever the ledger is read, which at that size
+adds about a hundredth of a second.
+
+## A month's routine
+
+1. Bring the books up to date, check them with `preview FOLDER`, and run `settle FOLDER`.
+2. Check `payout FOLDER --dry-run`, run `payout FOLDER`, and send each partner what's under Payout.
+3. If a partner repays us or a transfer bounces, run `refund FOLDER PARTNER AMOUNT`.
+4. Send each partner its `account FOLDER PARTNER --from DATE`. Settlements, payouts and the history
+   name other partners, so keep those to yourself.
+
+The example above has been settled up to February 1, so it can carry on from step 2:
+
+    tmp/leads payout tmp/books --dry-run
+    tmp/leads payout tmp/books
+    tmp/leads refund tmp/books bolt 27.50
+    tmp/leads account tmp/books bolt --from 2026-02-01
+
+The payout prints:
+
+    Payout of 2026-02-01
+
+    Partner  Earned  Paid  Held  Payout  Balance
+    acme     120.00  0.00  0.00  120.00     0.00
+    bolt      27.50  0.00  0.00   27.50     0.00
+
+| Column | What it is |
+|-|-|
+| Earned | All of the partner's adjustments |
+| Paid | Its earlier payouts and what it was paid by hand, less refunds |
+| Held | Its `holdback_percent` (0 to 100) of its payments that aren't past dispute on the last settlement's date, rounded up to a cent |
+| Payout | Earned less Paid less Held, if that's positive and at least its `minimum_payout`, or else 0.00 |
+| Balance | Earned less Paid less Payout. A negative one is owed to us, and comes out of that partner's later earnings |
+
+The holdback and the minimum are 0 unless they're given, and neither affects a settlement. Bolt's
+transfer bounced, so its account shows that it's still owed, and the next payout sends it again:
+
+    Account of bolt
+
+    Date        Lead  Amount  Balance  Note
+    2026-02-01                   0.00  brought forward
+    2026-02-01  B1      0.00     0.00  duplicate of another partner's lead
+    2026-02-01  B2    +27.50    27.50  paid, deadline 2026-02-21
+    2026-02-01        -27.50     0.00  payout
+    2026-02-01        +27.50    27.50  refund
+
+**If a command's output is lost, look in `history`.** A second `payout` sends nothing, so it won't
+show what the first one sent, and a second `refund` is recorded as another.
+
+**Settlements that were saved before there were payouts count as paid by hand,** in full, even if
+they were negative. Later ones in the same ledger don't. Once one of those, a payout or a refund is
+saved, earlier versions of this program refuse the ledger.
 
 ## The library
 
@@ -91,6 +142,12 @@ Start with `Ledger.new()`, and keep it with `saving.encode_ledger` and `saving.d
 settle as of an earlier day, pass the real date too, as in `settle(edit ledger, books, day, today)`.
 In `Terms`, `exclusion_days` is `:always(30)`, or `:schedule(lengths)` with a Map from dates to
 days. `resettle.preview` changes nothing, and `report.report` writes a statement as above.
+
+The module `payouts` has `pay_out(edit ledger, terms)`, `preview_payout(ledger, terms)` and
+`refund(edit ledger, partner, amount)`, and `account` has `account(ledger, partner, from)`. Save the
+ledger before you send a payout. An account's amounts are in cents, since its balance may be more than
+`Money` can hold. `report` also has `report_payout`, `report_refund`, `report_account` and
+`report_history`.
 
 ## What's proved
 
@@ -118,6 +175,23 @@ src/rules.stet states the rules, and src/facts.stet says what the books mean.
   nothing and its day is already settled.
 - A settlement is refused just for the reasons in NOTES.md, and then leaves the ledger as it was.
 
+Of payouts and refunds, for any ledger and terms (src/payouts.stet and src/payout_rules.stet):
+- A payout has a row for each contract, with the figures defined above, and adds just its Payout
+  column to Paid. One that's refused or sends nothing leaves the ledger as it was.
+- It never brings a partner's Paid above Earned less Held, and repeating it sends nothing.
+- With a holdback of 100, it never brings Paid above the partner's payments that are past dispute. No
+  later settlement lowers the total of those, or takes Earned below it.
+- It's refused before any settlement, and for a partner with settled leads and no contract. Otherwise
+  it's refused only if an Earned or a Paid is too large to count, or a Paid is negative. That Paid is
+  never negative is only tested.
+- A refund is recorded just if the partner is in a settlement and has been paid that much. It lowers
+  that partner's Paid by its amount, and no other's.
+- `settle` changes no partner's Paid.
+
+Of an account, for any ledger and `from` (src/account.stet):
+- Every partner that's in a settlement has one, and it ends on Earned less Paid.
+- Each lead that it lists, or that a duplicate in it names, is the partner's own.
+
 Of any ledger (src/ledger.stet):
 - Each partner's adjustments add up to its payments that stand, its statements' days never go back,
   and no statement changes a payment that's past dispute on the statement's date. These are checked
@@ -129,8 +203,8 @@ Of the command (src/main.stet and src/folder.stet):
 
 ## Where the proofs stop
 
-- The library's proofs start from a `Books` and a `Ledger`, and end at a `Statement` and a `Ledger`.
-  They don't cover files, the clock or the report.
+- The library's proofs start from a `Books` and a `Ledger`, and end at a `Ledger` and a `Statement`,
+  `Payout` or `Account`. They don't cover files, the clock or the reports.
 - They're about one settlement, under the books that it's given. A ledger that's read back isn't
   held to the caps or the exclusion period until it's next settled.
 - They cover the calls that return, so they don't rule out a panic or running out of memory. They
@@ -146,7 +220,11 @@ Of the command (src/main.stet and src/folder.stet):
 - Whether a lead that's past dispute and isn't rejected is shown as paid or as a duplicate. Its
   payment stays either way.
 - Which reason a refusal gives.
-- Reading the books, saving, the report and the rest of the command. That includes its passing the
+- The order of a payout's rows, and an account's lines one by one: their order, dates, amounts and
+  notes, and which ones `--from` replaces. So it's only tested that no amount is another partner's.
+- That settlements from before payouts count as paid by hand, and that a saved payout or refund that
+  contradicts what came before it is refused.
+- Reading the books, saving, the reports and the rest of the command. That includes its passing the
   clock's date to `settle`, two runs at once, kills, power cuts and a failing disk.
 
 src/model.tests runs generated histories against a slow model, which has to agree on every standing
@@ -154,3 +232,7 @@ and statement, and holds the ledger itself to the spec's three rules. In those h
 (src/histories.tests), inquiries come a microsecond from the ends of days, months and periods, keys
 are spelled in many ways, all of the terms change, anything may be late or dated ahead, and reviews
 are withdrawn.
+
+src/payout_model.tests adds payouts and refunds to such histories, some of which begin with
+settlements that were paid by hand. Every figure and every account has to agree with books that it
+keeps itself, and no printed account may name another partner or its leads.
