@@ -1,12 +1,15 @@
 # Notes
 
 ## Open questions
-None.
+- Should an extension reopen a payment that's already past dispute? The ticket moves any deadline to
+  a later `until`, but rule 2 says that such a payment never changes, and by rule 10 it may have been
+  paid out for good. So it doesn't, even if the partner agreed before the deadline and only the
+  settlement came late.
 
 ## Rules that must always hold
 1. We never pay twice for one prospect within an exclusion period, however its address is capitalized
    and however the period's length changes, unless both payments are already past dispute.
-2. A payment past its dispute deadline is never taken back or changed.
+2. A payment past its dispute deadline is never taken back or changed, even by an extension.
 3. No partner is paid for more leads in a month than that month's cap.
 4. No partner goes unpaid without cause: an unpaid lead was rejected, is a duplicate, or found its
    month full.
@@ -23,6 +26,9 @@ None.
 10. With a holdback of 100, we only pay out money that can never be taken back.
 11. An account never shows another partner's name, lead or amount, and it ends on the partner's true
     balance.
+12. An extension never shortens a deadline, and nor does deleting or editing one, as long as the
+    payment stands.
+13. Books without extensions settle exactly as they did before there were any.
 
 ## Other rules
 - Days and months end in UTC.
@@ -53,16 +59,24 @@ None.
 - A payment can still be taken back on the day of its deadline. A change to `dispute_days` doesn't
   move the deadline of a payment that's been made.
 - If a price is corrected, a payment that's still open gets the new amount, and keeps its deadline. A
-  lead whose payment was taken back in time gets a new deadline if it's paid again.
-- Inquiries, rejections and merges dated after a settlement wait for a later one. One that's reported
-  late takes effect at the next. Deleting a rejection or a merge withdraws it.
+  lead whose payment was taken back in time gets a new deadline if it's paid again, which goes by the
+  extensions that are in the books then.
+- A settlement moves an open payment's deadline to its lead's latest `until`, if that's later. A new
+  payment gets the later of that and its usual deadline. An extension does nothing while its lead is
+  unpaid, and doesn't pass to a duplicate or a merged lead.
+- A payout goes by the deadlines in the ledger, so an extension only holds money back once it's
+  settled.
+- Inquiries, rejections, merges and extensions dated after a settlement wait for a later one. One
+  that's reported late takes effect at the next. Deleting a rejection or a merge withdraws it.
 - An inquiry that's been settled has to stay in the books, with the same partner and time. To correct
   one, reject it and add another. Its prospect may be edited, and the ledger doesn't record that.
-- The whole settlement is refused for a repeated lead id, a review of an unknown lead, an inquiry
-  that has come with no contract, no price or no exclusion period (even a rejected one), a deadline
-  after the year 9999, or an adjustment too large to count. An empty schedule gives no lead a period.
+- The whole settlement is refused for a repeated lead id, a review or an extension of an unknown lead
+  (even one that's dated ahead), an inquiry that has come with no contract, no price or no exclusion
+  period (even a rejected one), a deadline after the year 9999, or an adjustment too large to count.
+  An empty schedule gives no lead a period.
 - A settlement can't be dated before the last one, or after today. One that's dated before today is
-  refused if it would change a payment whose deadline has passed since. Dating it today then works.
+  refused if it would change or extend a payment whose deadline has passed since. Dating it today
+  then works.
 - A second settlement on one day is only recorded if it changes something.
 - A report never cuts a name short, but a line with a cell of over 100 bytes isn't lined up with the
   others.
