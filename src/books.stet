@@ -6,7 +6,7 @@ import graph { UnionFind }
 import time { Date }
 import ./caps { Caps }
 import ./facts
-import ./lead { Lead, LeadId, PartnerMonth, Payment, Period, is_in_order }
+import ./lead { Lead, LeadId, PartnerMonth, Payment, Period, is_in_order, later_of }
 import ./terms { PartnerId, Terms }
 
 // Whatever the company knows a prospect by, as it was written.
@@ -31,9 +31,13 @@ pub data Rejection { lead: LeadId, on: Date }
 // Says that two leads came from one prospect, which joins all of both prospects' leads.
 pub data Merge { lead: LeadId, same_as: LeadId, on: Date }
 
+// Says that on the day `on`, the partner agreed that the lead can be disputed through `until`.
+pub data Extension { lead: LeadId, until: Date, on: Date }
+
 pub Inquiry is Csv
 pub Rejection is Csv
 pub Merge is Csv
+pub Extension is Csv
 
 // The lists may be in any order.
 pub data Books {
@@ -41,11 +45,13 @@ pub data Books {
   inquiries: List<Inquiry>,
   rejections: List<Rejection> = [],
   merges: List<Merge> = [],
+  extensions: List<Extension> = [],
 }
 
+// Other programs match on these cases, so a new one would break them.
 pub type BooksError =
   | repeated_lead(LeadId)
-  | unknown_lead(LeadId)
+  | unknown_lead(LeadId)  // A rejection, a merge or an extension names it.
   | unknown_partner(LeadId, PartnerId)
   | no_price(LeadId, PartnerId)
   | no_period(LeadId)
@@ -76,6 +82,7 @@ internal fn Books.leads_on(self, day: Date, paid: fn(LeadId) -> Payment?) -> Lis
   positions = @positions_by_lead()
   prospects = @prospect_numbers(positions, day)
   is_rejected = @rejected_flags(positions, day)
+  extended_to = @latest_untils(positions, day)
   var leads = List<Lead>()
   for at, inquiry in @inquiries {
     invariant leads.all_distinct(lead => lead.id)
@@ -107,6 +114,7 @@ internal fn Books.leads_on(self, day: Date, paid: fn(LeadId) -> Payment?) -> Lis
       is_rejected: is_rejected[at],
       paid: paid(inquiry.lead),
       offer: @offer_for(inquiry, day),
+      extended_to: extended_to[at],
       period: @period_for(inquiry),
     })
   }
@@ -277,6 +285,17 @@ fn Books.rejected_flags(self, positions: Map<LeadId, Size>, day: Date) -> List<B
   }
 
   is_rejected
+}
+
+// Returns, for each inquiry, the latest `until` that has been agreed by `day`.
+fn Books.latest_untils(self, positions: Map<LeadId, Size>, day: Date) -> List<Date?> {
+  var untils = List<Date?>.filled(@inquiries.size, none)
+  for extension in @extensions {
+    at = position_of(extension.lead, positions)
+    if extension.on <= day { untils[at] = later_of(extension.until, untils[at]) }
+  }
+
+  untils
 }
 
 // The price is that of the day the lead came, but the time to dispute runs from the payment.

@@ -1,4 +1,4 @@
-import ./samples { date, inquiry, month, sample_books }
+import ./samples { date, extension, inquiry, month, sample_books }
 
 fn Books.unpaid_leads(self, day: Str) -> List<Lead> { @leads_on(date(day), _ => none) }
 
@@ -37,6 +37,22 @@ test "a merge counts from its date, and joins all the leads of both prospects" {
   books = Books { ..sample_books(), merges: [merge] }
   expect books.unpaid_leads("2026-02-09").map(lead => lead.prospect) == [0, 0, 2]
   expect books.unpaid_leads("2026-02-10").map(lead => lead.prospect) == [0, 0, 0]
+}
+
+test "an extension counts from its date, and the latest until wins in any order" {
+  rows: List<Extension> = [
+    extension("B1", until: "2026-04-30", on: "2026-02-10"),
+    extension("B1", until: "2026-03-31", on: "2026-02-11"),
+    extension("B1", until: "2026-05-31", on: "2026-02-12"),
+  ]
+  books = Books { ..sample_books(), extensions: each(rows, rows.reversed()) }
+  (day, until) = each(
+    ("2026-02-09", none),
+    ("2026-02-10", some(date("2026-04-30"))),
+    ("2026-02-11", some(date("2026-04-30"))),
+    ("2026-02-12", some(date("2026-05-31"))),
+  )
+  expect books.unpaid_leads(day).map(lead => lead.extended_to) == [none, until, none]
 }
 
 fn are_one_prospect(a: ProspectKey, b: ProspectKey) -> Bool {
@@ -84,12 +100,13 @@ test "an inquiry that can't be settled is refused" {
   expect sample_books().unpaid_leads("9999-12-01") fails :deadline_too_late("acme")
 }
 
-test "a review of a lead that doesn't exist is refused" {
+test "a review or an extension of a lead that doesn't exist is refused" {
   on = date("2026-03-01")
   books = each(
     Books { ..sample_books(), rejections: [Rejection { lead: "X", on }] },
     Books { ..sample_books(), merges: [Merge { lead: "X", same_as: "A1", on }] },
     Books { ..sample_books(), merges: [Merge { lead: "A1", same_as: "X", on }] },
+    Books { ..sample_books(), extensions: [Extension { lead: "X", until: on, on }] },
   )
   expect books.unpaid_leads("2026-02-01") fails :unknown_lead("X")
 }

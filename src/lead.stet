@@ -11,6 +11,8 @@ pub data Payment { amount: Price, deadline: Date }
 
 pub fn Payment.is_past_dispute(self, day: Date) -> Bool { @deadline < day }
 
+internal fn later_of(day: Date, other: Date?) -> Date { max(day, other else day) }
+
 // What a cap applies to.
 pub data PartnerMonth { partner: PartnerId, month: YearMonth }
 
@@ -22,9 +24,10 @@ internal data Lead {
   prospect: Size,  // Leads that have been merged have the same number.
   counts_toward: PartnerMonth,
   is_rejected: Bool = false,
-  paid: Payment? = none,  // What stands from earlier settlements.
-  offer: Payment,         // What this settlement would pay.
-  period: Period,         // The exclusion period that was in force when it came.
+  paid: Payment? = none,      // What stands from earlier settlements.
+  offer: Payment,             // What this settlement would pay, with the usual deadline.
+  extended_to: Date? = none,  // The latest `until` of its extensions.
+  period: Period,             // The exclusion period that was in force when it came.
 }
 
 // Whether the lead has a payment that can no longer be taken back.

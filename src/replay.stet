@@ -4,7 +4,7 @@ pub module
 import time { Date }
 import ./caps { Caps, fill_caps, final_count, paid_count }
 import ./duplicates { Screening, screen }
-import ./lead { Lead, LeadId, PartnerMonth, Payment, is_in_order, share_period }
+import ./lead { Lead, LeadId, PartnerMonth, Payment, is_in_order, later_of, share_period }
 
 pub type Verdict = payable | rejected | duplicate(of: LeadId) | over_cap
 
@@ -145,10 +145,10 @@ fn verdict_for(leads: [Lead], screening: Screening, is_paid: Bool) -> Verdict {
   }
 }
 
-// A payment that stands keeps its deadline, or it would never become final. Its amount follows a
-// corrected price, if there's still time.
+// A payment that stands doesn't take the offer's deadline, or it would never become final. It
+// follows a corrected price or an extension, but only if there's still time.
 fn payment_for(lead: Lead, day: Date) -> Payment {
-  payment = lead.paid else return lead.offer
-  if payment.is_past_dispute(day) { return payment }
-  Payment { ..payment, amount: lead.offer.amount }
+  if lead.paid is some(payment) and payment.is_past_dispute(day) { return payment }
+  deadline = (lead.paid else lead.offer).deadline
+  Payment { amount: lead.offer.amount, deadline: later_of(deadline, lead.extended_to) }
 }

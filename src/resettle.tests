@@ -1,6 +1,6 @@
 import ./books { Inquiry, Merge, Rejection }
 import ./replay { Verdict }
-import ./samples { date, inquiry, month, payable, sample_books }
+import ./samples { date, extension, inquiry, month, payable, sample_books }
 import ./terms { Exclusion, ExclusionDays, Money, PartnerId }
 
 // Pays acme for A1 until March 18, and bolt for B2 until February 21.
@@ -147,4 +147,64 @@ test "a duplicate from before a new period may later name a final payment that i
   expect settle(edit ledger, books, date("2026-05-02")).changes.keys() == ["A2"]
   expect settle(edit ledger, books, date("2026-07-01")).changes["A1"].now
     == Standing { verdict: :duplicate("A2") }
+}
+
+fn extended(books: Books, lead: LeadId, until: Str) -> Books {
+  Books { ..books, extensions: [extension(lead, until, on: "2026-01-28")] }
+}
+
+test "a new payment gets the later of its usual deadline and its extension" {
+  (until, deadline) = each(("2026-03-17", "2026-03-18"), ("2026-03-19", "2026-03-19"))
+  statement = preview(Ledger.new(), extended(sample_books(), "A1", until), date("2026-02-01"))
+  expect statement.changes["A1"].now == payable(40, deadline)
+}
+
+test "an extension moves a deadline up to its last day, and moves no money" {
+  statement = next_statement(extended(sample_books(), "A1", "2026-03-19"), "2026-03-18")
+  expect statement.changes.keys() == ["A1"] and statement.adjustments == owed(acme: 0, bolt: 0)
+  expect statement.changes["A1"].was == payable(40, deadline: "2026-03-18")
+  expect statement.changes["A1"].now == payable(40, deadline: "2026-03-19")
+}
+
+test "an extension never shortens a deadline" {
+  books = extended(sample_books(), "A1", each("0000-01-01", "2026-03-17", "2026-03-18"))
+  expect next_statement(books, "2026-02-10").changes.is_empty()
+}
+
+test "an extension doesn't reopen a payment past dispute, even if it was agreed in time" {
+  books = extended(sample_books(), "A1", "9999-12-31")
+  expect next_statement(books, "2026-03-19").changes.is_empty()
+  statement = next_statement(extended(with_a1_rejected(), "A1", "9999-12-31"), "2026-03-19")
+  expect statement.changes["A1"].now.payment == after_january().payment_for("A1")
+}
+
+test "an earlier date can't extend a payment whose deadline has passed" {
+  var ledger = after_january()
+  books = extended(sample_books(), "A1", "2026-04-30")
+  expect settle(edit ledger, books, date("2026-03-18"), date("2026-03-19")) fails DisputeEnded {
+    lead: "A1",
+  }
+
+  expect ledger == after_january()
+}
+
+test "an extension waits while its lead is unpaid, and isn't shared with its prospect's others" {
+  expect next_statement(extended(sample_books(), "B1", "2026-06-30"), "2026-02-10").changes
+    .is_empty()
+  (lead, deadline) = each(("B1", "2026-06-30"), ("A1", "2026-03-02"))
+  statement = next_statement(extended(with_a1_rejected(), lead, "2026-06-30"), "2026-02-10")
+  expect statement.changes["A1"].now == Standing { verdict: :rejected }
+  expect statement.changes["B1"].now == payable(25, deadline)
+}
+
+test "time that was given outlasts its row, but not its payment" {
+  var ledger = after_january()
+  _ = settle(edit ledger, extended(sample_books(), "A1", "2026-06-30"), date("2026-02-10"))
+  books = each(sample_books(), extended(sample_books(), "A1", "2026-04-30"))
+  expect settle(edit ledger, books, date("2026-04-01")).changes.is_empty()
+  expect preview(ledger, with_a1_rejected(), date("2026-07-01")).adjustments["acme"] == 0
+  expect preview(ledger, with_a1_rejected(), date("2026-06-30")).adjustments["acme"] == -40
+  _ = settle(edit ledger, with_a1_rejected(), date("2026-04-01"))
+  expect settle(edit ledger, books, date("2026-04-01")).changes["A1"].now
+    == payable(40, deadline: "2026-05-16")
 }

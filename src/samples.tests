@@ -1,6 +1,6 @@
 // Short ways to write the values that tests need.
 import time { Date, YearMonth }
-import ./books { Books, Inquiry, ProspectKey }
+import ./books { Books, Extension, Inquiry, ProspectKey }
 import ./lead { Lead, LeadId, PartnerMonth, Payment }
 import ./ledger { Ledger }
 import ./replay { Standing }
@@ -41,6 +41,10 @@ pub fn final(lead: Lead) -> Lead {
 
 pub fn inquiry(lead: LeadId, partner: PartnerId, prospect: ProspectKey, received: Str) -> Inquiry {
   Inquiry { lead, partner, prospect, received: time.parse(received) else panic("a bad time") }
+}
+
+pub fn extension(lead: LeadId, until: Str, on: Str) -> Extension {
+  Extension { lead, until: date(until), on: date(on) }
 }
 
 // Ann asks through acme and then through bolt, whose cap is one lead a month.
