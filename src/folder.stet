@@ -2,7 +2,7 @@
 import csv { Csv }
 import io
 import json
-import ./books { Books, Inquiry, Merge, Rejection }
+import ./books { Books, Extension, Inquiry, Merge, Rejection }
 import ./ledger { Ledger }
 import ./saving { decode_ledger, encode_ledger }
 import ./terms { Terms }
@@ -23,14 +23,22 @@ AlreadyStarted is Shown {
   fn text(self) -> LogLine { "there's already a ledger.json, so it was left as it is" }
 }
 
-// Every file has to be there, since taking a misnamed one as empty would pay for rejected leads.
+// Every file but extensions.csv has to be there, since taking a misnamed one as empty would pay for
+// rejected leads.
 pub fn read_books(folder: Path) -> Books {
   Books {
     terms: read_terms(folder),
     inquiries: read_rows<Inquiry>(folder, "inquiries.csv"),
     rejections: read_rows<Rejection>(folder, "rejections.csv"),
     merges: read_rows<Merge>(folder, "merges.csv"),
+    extensions: read_extensions(folder),
   }
+}
+
+// A link that leads nowhere exists, so it's reported as a file that can't be read.
+fn read_extensions(folder: Path) -> List<Extension> {
+  if not io.exists("{folder}/extensions.csv") { return [] }
+  read_rows<Extension>(folder, "extensions.csv")
 }
 
 pub fn read_terms(folder: Path) -> Terms {

@@ -4,17 +4,19 @@ import io
 import system
 import time { Date }
 import ./account { account }
+import ./books { Books, BooksError }
 import ./folder {
   BadFile, NoLedger, change_ledger, read_books, read_ledger, read_terms, start_ledger,
 }
+import ./lead { LeadId }
 import ./ledger { Ledger }
 import ./payouts
 import ./report { report, report_account, report_history, report_payout, report_refund }
 import ./resettle { FutureDay }
 import ./transfer { RefundAmount, read_refund_amount }
 
-// Resettles payments for sales leads. FOLDER has terms.json, inquiries.csv, rejections.csv and
-// merges.csv, and settlements are saved there in ledger.json.
+// Resettles payments for sales leads. FOLDER has terms.json, inquiries.csv, rejections.csv,
+// merges.csv and perhaps extensions.csv, and settlements are saved there in ledger.json.
 type Command =
   | start(folder: cli.File)  // save an empty ledger, for books that were never settled
   | settle(folder: cli.File, When)  // issue an adjustment for each partner
@@ -86,7 +88,16 @@ fn settle(folder: Path, on: Date?) -> Text {
     // The books and the clock are read during this run's turn, which may come after a long wait.
     // Old books could undo a newer settlement, and an old date could reopen a dispute.
     (books, real_day) = (read_books(folder), today())
-    output = report(resettle.settle(edit ledger, books, on else real_day, real_day))
+    statement = resettle.settle(
+      edit ledger,
+      books,
+      on else real_day,
+      real_day,
+    ) catch BooksError.unknown_lead(id) {
+      refuse_unknown_lead(id, books)
+    }
+
+    output = report(statement)
   })
 
   output
@@ -94,7 +105,27 @@ fn settle(folder: Path, on: Date?) -> Text {
 
 fn preview(folder: Path, day: Date) -> Text {
   ledger = read_ledger(folder) catch io.Error { reason: :missing, .. } { Ledger.new() }
-  report(resettle.preview(ledger, read_books(folder), day))
+  books = read_books(folder)
+  statement = resettle.preview(ledger, books, day) catch BooksError.unknown_lead(id) {
+    refuse_unknown_lead(id, books)
+  }
+
+  report(statement)
+}
+
+data UnknownExtendedLead { lead: LeadId }
+
+UnknownExtendedLead is Shown {
+  fn text(self) -> LogLine { "lead {@lead} is in extensions.csv, but has no inquiry" }
+}
+
+// The library's message speaks of rejections and merges, which would point to the wrong files.
+fn refuse_unknown_lead(id: LeadId, books: Books) -> never {
+  if books.extensions.any(extension => extension.lead == id) {
+    fail UnknownExtendedLead { lead: id }
+  }
+
+  fail BooksError.unknown_lead(id)
 }
 
 fn pay_out(folder: Path) -> Text {

@@ -848,3 +848,184 @@ test "settlements from before payouts were paid by hand, and later ones weren't"
     )
   })
 }
+
+const extension_terms = `{"exclusion_days": 30, "partners": {`
+  + `"acme": {"dispute_days": 30, "prices": {"2026-01-01": 40}, "holdback_percent": 100}, `
+  + `"bolt": {"dispute_days": 20, "prices": {"2026-01-01": 25}}, `
+  + `"core": {"dispute_days": 36500, "prices": {"2026-01-01": 30}}}}`
+
+const extension_inquiries = """
+  lead,partner,prospect,received
+  A1,acme,ann@example.com,2026-01-05T09:00:00Z
+  B1,bolt,ann@example.com,2026-01-08T09:00:00Z
+  A2,acme,bob@example.com,2026-01-12T09:00:00Z
+  A3,acme,cy@example.com,2026-01-20T09:00:00Z
+  C1,core,dee@example.com,2026-01-25T09:00:00Z
+
+  """
+
+const extensions = """
+  lead,until,on
+  A1,2026-04-15,2026-01-28
+  A2,2026-02-20,2026-01-28
+  B1,2026-06-30,2026-01-28
+  A3,2026-03-31,2026-02-10
+  A3,2026-03-20,2026-02-12
+
+  """
+
+const extended_when_paid = """
+  Settlement of 2026-02-01
+
+  Lead  Partner  Received    Amount  Was  Now
+  A1    acme     2026-01-05  +40.00  new  paid, deadline 2026-04-15
+  B1    bolt     2026-01-08    0.00  new  duplicate of A1
+  A2    acme     2026-01-12  +40.00  new  paid, deadline 2026-03-03
+  A3    acme     2026-01-20  +40.00  new  paid, deadline 2026-03-03
+  C1    core     2026-01-25  +30.00  new  paid, deadline 2126-01-08
+
+  Partner  Adjustment
+  acme        +120.00
+  bolt           0.00
+  core         +30.00
+
+  """
+
+const extended_later = """
+  Settlement of 2026-02-12
+
+  Lead  Partner  Received    Amount  Was                        Now
+  A3    acme     2026-01-20    0.00  paid, deadline 2026-03-03  paid, deadline 2026-03-31
+
+  Partner  Adjustment
+  acme           0.00
+  bolt           0.00
+  core           0.00
+
+  """
+
+const rejected_in_extra_time = """
+  Settlement of 2026-04-15
+
+  Lead  Partner  Received    Amount  Was                        Now
+  A1    acme     2026-01-05  -40.00  paid, deadline 2026-04-15  rejected
+  B1    bolt     2026-01-08  +25.00  duplicate of A1            paid, deadline 2026-06-30
+
+  Partner  Adjustment
+  acme         -40.00
+  bolt         +25.00
+  core           0.00
+
+  """
+
+const extended_for_core = """
+  Settlement of 2026-03-10
+
+  Lead  Partner  Received    Amount  Was                        Now
+  C1    core     2026-01-25    0.00  paid, deadline 2126-01-08  paid, deadline 2126-06-30
+
+  Partner  Adjustment
+  acme           0.00
+  bolt           0.00
+  core           0.00
+
+  """
+
+const payout_after_extensions = """
+  Payout of 2026-03-10
+
+  Partner  Earned  Paid   Held  Payout  Balance
+  acme     120.00  0.00  40.00   80.00    40.00
+  bolt       0.00  0.00   0.00    0.00     0.00
+  core      30.00  0.00   0.00   30.00     0.00
+
+  """
+
+const account_after_extensions = """
+  Account of core
+
+  Date        Lead  Amount  Balance  Note
+  2026-02-01  C1    +30.00    30.00  paid, deadline 2126-01-08
+  2026-03-10  C1      0.00    30.00  paid, deadline 2126-06-30
+  2026-03-10        -30.00     0.00  payout
+
+  """
+
+fn write_extensions(rows: [Str]) {
+  write_file("books/extensions.csv", "lead,until,on\n{rows.join("\n")}\n")
+}
+
+// The scene starts after the first settlement of books that have extensions.
+fn with_extensions(scene: fn()) {
+  with_ledger(() => {
+    set_clock(date("2026-06-01").start_of_day())
+    write_file("books/terms.json", extension_terms)
+    write_file("books/inquiries.csv", extension_inquiries)
+    write_file("books/rejections.csv", "lead,on\nA1,2026-04-10\n")
+    write_file("books/merges.csv", "lead,same_as,on\n")
+    write_file("books/extensions.csv", extensions)
+    expect_prints("settle books --on 2026-02-01", extended_when_paid)
+    scene()
+  })
+}
+
+test "a moved deadline is in the statement and the account, and holds money back" with scenarios {
+  with_extensions(() => {
+    expect_prints("preview books --on 2026-02-12", extended_later)
+    write_extensions(["B1,2026-06-30,2026-01-28"])
+    expect_prints("preview books --on 2026-04-15", rejected_in_extra_time)
+    write_extensions(["B1,2026-06-30,2026-01-28", "C1,2126-06-30,2026-03-10"])
+    expect_prints("settle books --on 2026-03-10", extended_for_core)
+    expect_prints("payout books", payout_after_extensions)
+    expect_prints("account books core", account_after_extensions)
+  })
+}
+
+test "no date extends a payment that's past dispute today" with scenarios {
+  with_extensions(() => {
+    expect run_command("settle books --on 2026-02-12") == refusal(
+      1,
+      "the payment for lead A3 is now past dispute, so an earlier date can't change it",
+    )
+    expect run_command("settle books").exit_code == 0
+    expect saved_ledger().payment_for("A3")?.deadline == date("2026-03-03")
+  })
+}
+
+test "an extension of an unknown lead, or with a bad date, is refused" with scenarios {
+  command = each("preview", "settle")
+  bad_date = "must be a date, such as 2026-01-02, on line 2"
+  (row, expected) = each(
+    ("Z9,2026-06-30,2026-03-10", refusal(1, "lead Z9 is in extensions.csv, but has no inquiry")),
+    ("A1,soon,2026-03-10", refusal(2, "extensions.csv: until: {bad_date}")),
+    ("A1,2026-06-30,2026-02-30", refusal(2, "extensions.csv: on: {bad_date}")),
+  )
+  with_extensions(() => {
+    saved = read_file("books/ledger.json")
+    write_extensions([row])
+    expect run_command("{command} books --on 2026-03-11") == expected
+    expect read_file("books/ledger.json") == saved
+  })
+}
+
+test "extensions that can't be read are never taken for none" with scenarios {
+  command = each("preview", "settle")
+  (name, contents) = each(
+    ("extensions.csv/inside", List<u8>()),
+    ("extensions.csv", List<u8>()),
+    ("extensions.csv", List.filled(1, u8(0xff))),
+  )
+  with_ledger(() => {
+    write_file("books/{name}", contents)
+    result = run_command("{command} books")
+    expect result.exit_code == 2 and result.stderr.contains("extensions.csv")
+    expect saved_ledger() == Ledger.new()
+  })
+}
+
+test "a settlement that extends a payment takes turns with a payout" with scenarios {
+  with_extensions(() => {
+    set_clock(date("2026-03-03").start_of_day() + 12h)
+    check_concurrent("settle books --on 2026-03-03", "payout books")
+  })
+}

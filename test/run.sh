@@ -49,4 +49,11 @@ grep -q 'lead A1 is now past dispute' refusal
 "$PROGRAM" settle books --on 2026-04-01 > third
 grep -q '^A2 .* 0.00 .*rejected, but past dispute$' third
 
+# A link to extensions that aren't there isn't taken for having none.
+ln -s moved.csv books/extensions.csv
+status=0
+"$PROGRAM" settle books 2> refusal || status=$?
+test "$status" = 2
+grep -q 'extensions.csv' refusal
+
 test "$("$PROGRAM" history books | grep -c '^Settlement of')" = 2
