@@ -1,7 +1,7 @@
 // Generates books that change as the days go by, in every way that NOTES.md allows.
 import random { Rng }
 import time { Date }
-import ./books { Books, Inquiry, Merge, ProspectKey, Rejection }
+import ./books { Books, Extension, Inquiry, Merge, ProspectKey, Rejection }
 import ./terms { Contract, ExclusionDays, Money, PartnerId, Terms }
 
 const partners: List<PartnerId> = ["acme", "bolt", "core"]
@@ -37,7 +37,7 @@ pub fn History.new(edit rng: Rng) -> History {
 
 // Makes one thing happen.
 pub fn History.advance(edit self, edit rng: Rng) {
-  match if @books.inquiries.is_empty() { 0 } else { rng.below(34) } {
+  match if @books.inquiries.is_empty() { 0 } else { rng.below(40) } {
     0..=12 => @add_inquiry(edit rng)
     13..=15 => @add_rejection(edit rng)
     16..=17 => @add_merge(edit rng)
@@ -47,6 +47,8 @@ pub fn History.advance(edit self, edit rng: Rng) {
     21 => @books.terms.exclusion_days = :always(any_period(edit rng))
     22..=23 => _ = @schedule_period(edit rng)
     24..=27 => @change_contract(edit rng)
+    28..=31 => @add_extension(edit rng)
+    32 => remove_any(edit @books.extensions, edit rng)
     else => @today = days_after(@today, rng.below(8))
   }
 }
@@ -135,6 +137,14 @@ fn History.add_rejection(edit self, edit rng: Rng) {
 fn History.add_merge(edit self, edit rng: Rng) {
   (one, other) = (pick(@books.inquiries, edit rng), pick(@books.inquiries, edit rng))
   @books.merges.push(Merge { lead: one.lead, same_as: other.lead, on: @nearby_day(edit rng) })
+}
+
+// A lead may be extended more than once, and `until` may be before its deadline or even before
+// `on`.
+fn History.add_extension(edit self, edit rng: Rng) {
+  lead = pick(@books.inquiries, edit rng).lead
+  until = days_after(@today, rng.between(-3, 30))
+  @books.extensions.push(Extension { lead, until, on: @nearby_day(edit rng) })
 }
 
 // A price or a cap may be added for any date, so the schedules end up out of order.

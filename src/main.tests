@@ -239,6 +239,7 @@ fn write_books(books: Books) {
   write_file("books/inquiries.csv", csv_text(books.inquiries))
   write_file("books/rejections.csv", csv_text(books.rejections))
   write_file("books/merges.csv", csv_text(books.merges))
+  write_file("books/extensions.csv", csv_text(books.extensions))
 }
 
 fn saved_ledger() -> Ledger {

@@ -28,6 +28,7 @@ data Row {
   is_final: Bool,
   paid: Payment?,
   offer: Payment,
+  untils: List<Date>,
 }
 
 fn person_with(key: Str) -> Text {
@@ -88,6 +89,9 @@ fn rows_on(books: Books, before: Standings, day: Date) -> List<Row> {
       is_final: paid is some(payment) and payment.deadline < day,
       paid,
       offer: Payment { amount: price.value, deadline: days_after(day, contract.dispute_days) },
+      untils: books.extensions
+        .filter(each => each.lead == inquiry.lead and each.on <= day)
+        .map(each => each.until),
     })
   }
 
@@ -126,7 +130,11 @@ fn model_standings(rows: [Row]) -> Standings? {
       Standing { verdict: :over_cap }
     } else {
       winners.push(row)
-      payment = Payment { ..row.offer, deadline: row.paid?.deadline else row.offer.deadline }
+      var payment = Payment { ..row.offer, deadline: row.paid?.deadline else row.offer.deadline }
+      for until in row.untils {
+        if until > payment.deadline { payment.deadline = until }
+      }
+
       Standing { verdict: :payable, payment }
     }
 
@@ -166,20 +174,27 @@ fn expect_no_harm(ledger: Ledger, rows: [Row]) {
   expect fits_caps(paid_rows)
   for row in paid_rows {
     expect row.is_final or not (row.is_rejected or paid_rows.any(other => are_close(row, other)))
+    if row.paid is some(was) and ledger.payment_for(row.id) is some(now) {
+      expect now.deadline >= was.deadline
+    }
   }
 }
 
-// Neither the order of the books nor the passing of time moves any money.
+// Neither the order of the books, nor deleting their extensions, nor the passing of time changes
+// any payment.
 fn expect_at_rest(ledger: Ledger, history: History, edit rng: Rng) {
   var books = copy history.books
   rng.shuffle(edit books.inquiries)
   rng.shuffle(edit books.rejections)
   rng.shuffle(edit books.merges)
+  rng.shuffle(edit books.extensions)
   expect preview(ledger, books, history.today).changes.is_empty()
+  expect preview(ledger, Books { ..books, extensions: [] }, history.today).changes.is_empty()
 
   // Whatever is dated ahead would be news on a later day, so it's withdrawn or rejected.
   books.rejections.retain(rejection => rejection.on <= history.today)
   books.merges.retain(merge => merge.on <= history.today)
+  books.extensions.retain(extension => extension.on <= history.today)
   for inquiry in books.inquiries.filter(inquiry => not ledger.entries.has(inquiry.lead)) {
     books.rejections.push(Rejection { lead: inquiry.lead, on: history.today })
   }
