@@ -147,6 +147,7 @@ internal spec fn Books.describes(self, lead: Lead, day: Date) -> Bool {
     and lead.counts_toward.month == facts.month_of(lead.received)
     and lead.is_rejected == facts.is_rejected(self, lead.id, day)
     and lead.offer == facts.new_payment(self, partner, lead.received, day)
+    and lead.extended_to == facts.extended_to(@extensions, lead.id, day)
 }
 
 // Returns the cap of each month that these leads count toward.
@@ -289,8 +290,21 @@ fn Books.rejected_flags(self, positions: Map<LeadId, Size>, day: Date) -> List<B
 
 // Returns, for each inquiry, the latest `until` that has been agreed by `day`.
 fn Books.latest_untils(self, positions: Map<LeadId, Size>, day: Date) -> List<Date?> {
+  proved require @is_index(positions)
+
+  claim succeeds == every extension in @extensions { facts.has_lead(self, extension.lead) }
+  claim if succeeds {
+    result.size == @inquiries.size and every at, inquiry in @inquiries {
+      result[at] == facts.extended_to(@extensions, inquiry.lead, day)
+    }
+  }
+
   var untils = List<Date?>.filled(@inquiries.size, none)
-  for extension in @extensions {
+  for done, extension in @extensions {
+    invariant every i, inquiry in @inquiries {
+      untils[i] == facts.extended_to(@extensions[..done], inquiry.lead, day)
+    }
+
     at = position_of(extension.lead, positions)
     if extension.on <= day { untils[at] = later_of(extension.until, untils[at]) }
   }

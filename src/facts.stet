@@ -1,7 +1,7 @@
 // What the books say on a given day, in the plainest terms. Only claims use these. They share just
 // `price_on`, `cap_in` and `days_on` with the code, and those have claims of their own.
 import time { Date, YearMonth }
-import ./books { Books, Inquiry }
+import ./books { Books, Extension, Inquiry }
 import ./lead { LeadId, Payment }
 import ./terms { Count, ExclusionDays, PartnerId }
 
@@ -9,6 +9,23 @@ pub spec fn has_come(inquiry: Inquiry, day: Date) -> Bool { time.date(inquiry.re
 
 pub spec fn is_rejected(books: Books, id: LeadId, day: Date) -> Bool {
   any rejection in books.rejections { rejection.lead == id and rejection.on <= day }
+}
+
+// The latest `until` of the lead's extensions that have been agreed by `day`, if it has any.
+pub spec fn extended_to(extensions: [Extension], id: LeadId, day: Date) -> Date? {
+  extensions
+    .filter(extension => extension.lead == id and extension.on <= day)
+    .map(extension => extension.until)
+    .max()
+}
+
+// What the lead's extensions make of a deadline.
+pub spec fn extended_deadline(books: Books, id: LeadId, deadline: Date, day: Date) -> Date {
+  if extended_to(books.extensions, id, day) is some(until) and until > deadline {
+    until
+  } else {
+    deadline
+  }
 }
 
 const blanks = ascii_set(" \t")
@@ -70,7 +87,8 @@ pub spec fn period_days(books: Books, received: Moment) -> ExclusionDays? {
   books.terms.exclusion_days.days_on(time.date(received))
 }
 
-// What a settlement on `day` would pay for an inquiry, or none if the terms don't say.
+// What a settlement on `day` would pay for an inquiry with no extension, or none if the terms don't
+// say.
 pub spec fn new_payment(books: Books, partner: PartnerId, received: Moment, day: Date) -> Payment? {
   contract = try books.terms.partners.get(partner)
   Payment {
@@ -79,13 +97,15 @@ pub spec fn new_payment(books: Books, partner: PartnerId, received: Moment, day:
   }
 }
 
-// No lead is repeated, every review names a lead, and the terms cover each inquiry that has come.
+// No lead is repeated, every review and extension names a lead, and the terms cover each inquiry
+// that has come.
 pub spec fn is_complete(books: Books, day: Date) -> Bool {
   has_no_repeated_lead(books)
     and every rejection in books.rejections { has_lead(books, rejection.lead) }
     and every merge in books.merges {
       has_lead(books, merge.lead) and has_lead(books, merge.same_as)
     }
+    and every extension in books.extensions { has_lead(books, extension.lead) }
     and every inquiry in books.inquiries {
       if has_come(inquiry, day) {
         new_payment(books, inquiry.partner, inquiry.received, day) is not none

@@ -53,11 +53,14 @@ internal fn replay(leads: [Lead], caps: Caps, day: Date) -> List<Standing> {
     }
   }
 
-  // A payment that stands keeps its deadline, and a new one gets the full time.
+  // A payment that stands keeps its deadline, and a new one gets the full time, unless an extension
+  // gives more.
   claim if succeeds {
     every i, lead in leads {
-      if result[i].payment is some(payment) {
-        payment.deadline == (lead.paid else lead.offer).deadline
+      if result[i].payment is some(payment) and not lead.is_final(day) {
+        usual = (lead.paid else lead.offer).deadline
+        payment.deadline
+          == if lead.extended_to is some(until) and until > usual { until } else { usual }
       }
     }
   }

@@ -12,7 +12,9 @@ pub spec fn all_hold(books: Books, before: Entries, after: Entries, day: Date) -
   matches_books(books, after, day)
     and pays_once_per_period(books, before, after, day)
     and keeps_final_payments(before, after, day)
-    and keeps_deadlines(before, after)
+    and moves_deadlines_as_agreed(books, before, after, day)
+    and never_shortens_deadlines(books, before, after, day)
+    and adds_only_agreed_time(books, before, after, day)
     and keeps_caps(books, after)
     and has_true_verdicts(books, before, after, day)
     and pays_by_verdict(books, before, after, day)
@@ -92,11 +94,62 @@ pub spec fn keeps_final_payments(before: Entries, after: Entries, day: Date) -> 
   }
 }
 
-// Rule 2 would be empty if a deadline could be put off. It stays as long as the lead is paid.
-pub spec fn keeps_deadlines(before: Entries, after: Entries) -> Bool {
+// Rule 2 would be empty if a deadline could be put off at will. As long as the lead is paid, only
+// an extension moves it.
+pub spec fn moves_deadlines_as_agreed(
+  books: Books,
+  before: Entries,
+  after: Entries,
+  day: Date,
+) -> Bool {
   every id, entry in before {
-    if entry.standing.payment is some(was) and after.get(id)?.standing.payment is some(now) {
-      now.deadline == was.deadline
+    if entry.standing.payment is some(was)
+        and day <= was.deadline
+        and after.get(id)?.standing.payment is some(now) {
+      now.deadline == facts.extended_deadline(books, id, was.deadline, day)
+    }
+  }
+}
+
+// The deadline that a lead's payment has, or would get, if extensions are left aside.
+pub spec fn usual_deadline(
+  books: Books,
+  before: Entries,
+  id: LeadId,
+  entry: Entry,
+  day: Date,
+) -> Date? {
+  if before.get(id)?.standing.payment is some(was) { return was.deadline }
+  facts.new_payment(books, entry.partner, entry.received, day)?.deadline
+}
+
+// Rule 12. Whatever the extensions say, or used to, no payment has less time to dispute for it.
+pub spec fn never_shortens_deadlines(
+  books: Books,
+  before: Entries,
+  after: Entries,
+  day: Date,
+) -> Bool {
+  every id, entry in after {
+    if entry.standing.payment is some(payment) {
+      usual_deadline(books, before, id, entry, day) is some(usual) and usual <= payment.deadline
+    }
+  }
+}
+
+// Rule 13. A partner waits longer only for a lead, and to a day, that it has agreed to.
+pub spec fn adds_only_agreed_time(
+  books: Books,
+  before: Entries,
+  after: Entries,
+  day: Date,
+) -> Bool {
+  every id, entry in after {
+    if entry.standing.payment is some(payment) {
+      usual_deadline(books, before, id, entry, day) == payment.deadline
+        or any extension in books.extensions {
+          extension.lead == id and extension.on <= day and extension.until == payment.deadline
+        }
     }
   }
 }
@@ -148,7 +201,7 @@ pub spec fn has_true_verdict(
 }
 
 // Rules 4 and 5. Unless its payment is past dispute, a lead is paid just if it's payable, and then
-// at its price. A new payment gets the full time to dispute.
+// at its price. A new payment gets the full time to dispute, or more by an extension.
 pub spec fn pays_by_verdict(books: Books, before: Entries, after: Entries, day: Date) -> Bool {
   every id, entry in after {
     was = before.get(id)?.standing.payment
@@ -158,7 +211,8 @@ pub spec fn pays_by_verdict(books: Books, before: Entries, after: Entries, day: 
       facts.new_payment(books, entry.partner, entry.received, day) is some(offer)
         and entry.standing.payment is some(payment)
         and payment.amount == offer.amount
-        and (was is not none or payment.deadline == offer.deadline)
+        and (was is not none
+          or payment.deadline == facts.extended_deadline(books, id, offer.deadline, day))
     } else {
       not is_paid(entry)
     }
