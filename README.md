@@ -2,8 +2,8 @@
 
 A library, and a small command, that resettle what partners are paid for sales leads. Each
 settlement replays every inquiry under the partners' prices, monthly caps and dispute deadlines, with
-the rejections and merges known by then. It finds which leads lose or gain a payment, and issues an
-adjustment for each partner. It then works out what to pay each one, and keeps its account.
+the rejections, merges and extensions known by then. It finds which leads lose or gain a payment, and
+issues an adjustment for each partner. It then works out what to pay each one, and keeps its account.
 [NOTES.md](NOTES.md) has the rules, and the choices made where the spec is silent.
 
 ## The command
@@ -44,6 +44,7 @@ books that have never been settled. It refuses if there's a ledger.json already,
 | inquiries.csv | `lead,partner,prospect,received`, where `received` is an RFC 3339 time |
 | rejections.csv | `lead,on` |
 | merges.csv | `lead,same_as,on`, naming two leads from one prospect |
+| extensions.csv | `lead,until,on`, giving more time to dispute a lead. It's the only one of the books that may be left out |
 | ledger.json | Every statement, payout and refund so far. `start` creates it, and `settle`, `payout` and `refund` add to it. Without it, those and `account` refuse, and `preview` shows a first settlement. If it's lost, restore it, since a new one would pay every lead afresh |
 
 `exclusion_days` is a number or a schedule, and each length is at least 1.
@@ -69,6 +70,26 @@ The exit code is 1 if a command is refused, 2 for a bad argument or a file that'
 read or saved, and 3 if the output was lost. A million inquiries take about 5 seconds and 2 GB to
 settle or pay out. Each recorded payout is checked whenever the ledger is read, which at that size
 adds about a hundredth of a second.
+
+## More time to check a lead
+
+If a partner agrees on February 10 that lead A3 can be disputed through April 30, add a row to
+extensions.csv, creating the file if need be, and run `settle`:
+
+    lead,until,on
+    A3,2026-04-30,2026-02-10
+
+The statement lists the old deadline under Was and the new one under Now. The partner's account shows
+the change too, and holdbacks go by the new deadline.
+- **Settle by the old deadline.** Once a payment is past dispute, it's final and may have been paid
+  out for good. A row then does nothing, whatever its `on`, and the statement doesn't mention it.
+- The latest `until` of a lead's rows counts, and only if it's later than the deadline. A row whose
+  `on` is after the settlement's date waits for a later one.
+- A row does nothing while its lead is unpaid. When the lead is paid, it gets the later of its usual
+  deadline and `until`.
+- **Check the date with `preview` first.** Deleting or editing a row doesn't take back time that a
+  settlement has given to a payment that stands.
+- A row for an unknown lead refuses the settlement.
 
 ## A month's routine
 
@@ -143,6 +164,10 @@ settle as of an earlier day, pass the real date too, as in `settle(edit ledger, 
 In `Terms`, `exclusion_days` is `:always(30)`, or `:schedule(lengths)` with a Map from dates to
 days. `resettle.preview` changes nothing, and `report.report` writes a statement as above.
 
+To record an extension, import `Extension` from `books`, and call
+`books.extensions.push(Extension { lead, until, on: today })` before you settle. One for an unknown
+lead fails with `BooksError.unknown_lead`, which is the same case and message as for a rejection.
+
 The module `payouts` has `pay_out(edit ledger, terms)`, `preview_payout(ledger, terms)` and
 `refund(edit ledger, partner, amount)`, and `account` has `account(ledger, partner, from)`. Save the
 ledger before you send a payout. An account's amounts are in cents, since its balance may be more than
@@ -159,6 +184,9 @@ src/rules.stet states the rules, and src/facts.stet says what the books mean.
   24 hours.
 - A payment past its deadline stays as it is. If `settle` is told today's date, that's so of every
   payment that's past its deadline today, whichever day is settled.
+- Whatever extensions are added, edited or deleted, a payment that stands never gets an earlier
+  deadline, and a new one never gets less than the usual time. A lead with no extension has just the
+  deadline that it had, or the usual one.
 - No partner is paid for more leads in a month than the cap that's in force for that month.
 - The ledger has just the inquiries that have come, each with its partner and time.
 - An unpaid lead was rejected, or found its month full, or is a duplicate. The lead that a duplicate
@@ -166,8 +194,9 @@ src/rules.stet states the rules, and src/facts.stet says what the books mean.
   dispute.
 - Apart from payments past dispute:
   - A rejected lead isn't paid, and a payable one is paid the price of the day it came.
-  - A payment keeps its deadline as long as its lead stays paid, even if the price is corrected. A
-    new one gets its partner's full time to dispute.
+  - A payment keeps its deadline as long as its lead stays paid, even if the price is corrected, and
+    a new one gets its partner's full time to dispute. But if the latest `until` that's been agreed
+    for its lead by the settlement's date is later, that's its deadline.
   - A month's places go to its earliest leads.
   - Nothing else is paid in the period of a first lead that's over its cap.
 - A statement lists just the leads whose standing changed, and a partner's adjustment is just the
@@ -220,6 +249,7 @@ Of the command (src/main.stet and src/folder.stet):
 - Whether a lead that's past dispute and isn't rejected is shown as paid or as a duplicate. Its
   payment stays either way.
 - Which reason a refusal gives.
+- That books without extensions settle as they did in earlier versions, beyond the rules above.
 - The order of a payout's rows, and an account's lines one by one: their order, dates, amounts and
   notes, and which ones `--from` replaces. So it's only tested that no amount is another partner's.
 - That settlements from before payouts count as paid by hand, and that a saved payout or refund that
@@ -231,7 +261,7 @@ src/model.tests runs generated histories against a slow model, which has to agre
 and statement, and holds the ledger itself to the spec's three rules. In those histories
 (src/histories.tests), inquiries come a microsecond from the ends of days, months and periods, keys
 are spelled in many ways, all of the terms change, anything may be late or dated ahead, and reviews
-are withdrawn.
+and extensions are withdrawn.
 
 src/payout_model.tests adds payouts and refunds to such histories, some of which begin with
 settlements that were paid by hand. Every figure and every account has to agree with books that it

@@ -55,6 +55,15 @@ capped=$((100 * 12 * 10 * 2))  # What the odd partners earn when each of their m
 expect_total 2026-01-01 "$count"
 expect_payout "$count"
 expect_payout 0
+
+# Every lead is extended twice on January 5. That moves the first leads' deadlines, and no money.
+awk -v count="$count" 'BEGIN {
+  print "lead,until,on"
+  for (i = 0; i < 2 * count; i++) printf "L%d,%d-01-01,2026-01-05\n", i / 2, 2150 - i % 2
+}' > books/extensions.csv
+expect_total 2026-01-05 0
+test "$(grep -c 'deadline 2125-.*deadline 2150-01-01$' out)" = $((count / 2))
+
 expect_total 2026-01-10 $((capped - count))
 expect_payout "$capped"  # What the even partners now owe doesn't come out of it.
 expect_total 2026-01-20 $((2 - capped))
@@ -62,11 +71,11 @@ expect_total 2026-01-20 $((2 - capped))
 "$PROGRAM" preview books --on 2200-01-01 > out
 grep -qx 'No lead has changed.' out
 "$PROGRAM" history books > out
-test "$(grep -c '^Settlement of' out)" = 3
+test "$(grep -c '^Settlement of' out)" = 4
 test "$(grep -c '^Payout of' out)" = 2
 
-# Partner p2 was paid for leads that were all rejected, and gives it back.
+# Partner p2 was paid for leads that were all extended and then rejected, and gives it back.
 "$PROGRAM" refund books p2 $((count / 100)) > out
 "$PROGRAM" account books p2 > out
-test "$(wc -l < out)" -eq $((3 + count / 100 + 2))
+test "$(wc -l < out)" -eq $((3 + 3 * count / 200 + 2))
 tail -n 1 out | grep -q ' 0.00  refund$'

@@ -43,6 +43,45 @@ test "$(head -n 1 printed)" = "40.00 -40.00"
 grep -qx '40.00 2500' printed
 grep -qx '2026-01-05  *+15.00  *-25.00  refund' printed
 
+# A caller can extend a lead. Its match names each refusal, so a new one would break it.
+cat > src/main.stet <<'END'
+import time { Date }
+import sales/resettle { preview }
+import sales/resettle/books { Books, BooksError, Extension, Inquiry }
+import sales/resettle/ledger { Ledger }
+import sales/resettle/report { report }
+import sales/resettle/terms { Contract, Terms }
+
+fn subject(error: BooksError) -> Text {
+  match error {
+    :repeated_lead(id) | :unknown_lead(id) | :no_period(id) => id
+    :unknown_partner(_, partner) | :no_price(_, partner) | :deadline_too_late(partner) => partner
+  }
+}
+
+fn main() {
+  day = Date { year: 2026, month: 1, day: 5 }
+  contract = Contract { dispute_days: 45, prices: Map.of_pairs([(day, 40)]) }
+  var books = Books {
+    terms: Terms { exclusion_days: :always(30), partners: Map.of_pairs([("acme", contract)]) },
+    inquiries: [
+      Inquiry { lead: "A1", partner: "acme", prospect: "ann", received: day.start_of_day() },
+    ],
+  }
+
+  until = Date { year: 2026, month: 6, day: 30 }
+  books.extensions.push(Extension { lead: "A1", until, on: day })
+  Console.print(report(preview(Ledger.new(), books, day)))
+  books.extensions.push(Extension { lead: "Z9", until, on: day })
+  _ = preview(Ledger.new(), books, day) catch BooksError(error) {
+    Console.print("refused {subject(error)}")
+  }
+}
+END
+stet run src/main.stet > printed
+grep -q '^A1 .* paid, deadline 2026-06-30$' printed
+grep -qx 'refused Z9' printed
+
 # Only `settle` holds a statement to the books, so a caller can't record one that it previewed.
 cat > src/main.stet <<'END'
 import time { Date }
