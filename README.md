@@ -176,29 +176,34 @@ ledger before you send a payout. An account's amounts are in cents, since its ba
 
 ## What's proved
 
-Of `settle`, for any books, ledger and day, and of the ledger that a `preview` would leave.
-src/rules.stet states the rules, and src/facts.stet says what the books mean.
+A payment is *past dispute* once the deadline that the ledger has for it is before the settlement's
+date. An extension that hasn't been settled by then doesn't keep it open.
+
+Of the library's `settle`, for any books, ledger and day, and likewise of what `preview` shows
+(src/rules.stet and src/facts.stet):
 - A prospect is paid for twice within an exclusion period only if both payments were already past
   dispute. A prospect is all the leads that equal keys and merges join, with keys compared as above.
   Two leads share a period if the later came less than the earlier one's length after it, in days of
   24 hours.
-- A payment past its deadline stays as it is. If `settle` is told today's date, that's so of every
-  payment that's past its deadline today, whichever day is settled.
+- A payment past dispute stays as it is. If `settle` is told today's date, dating a settlement back
+  doesn't get around that.
 - Whatever extensions are added, edited or deleted, a payment that stands never gets an earlier
-  deadline, and a new one never gets less than the usual time. A lead with no extension has just the
-  deadline that it had, or the usual one.
+  deadline, and a new one never gets less than the usual time. Only a lead's own extension can give
+  it more time.
 - No partner is paid for more leads in a month than the cap that's in force for that month.
-- The ledger has just the inquiries that have come, each with its partner and time.
+- The ledger has every inquiry that has come by the settlement's date, with its partner and time,
+  and no others.
 - An unpaid lead was rejected, or found its month full, or is a duplicate. The lead that a duplicate
   names is from the same prospect and period, and either came first and isn't rejected, or is past
   dispute.
 - Apart from payments past dispute:
   - A rejected lead isn't paid, and a payable one is paid the price of the day it came.
-  - A payment keeps its deadline as long as its lead stays paid, even if the price is corrected, and
-    a new one gets its partner's full time to dispute. But if the latest `until` that's been agreed
-    for its lead by the settlement's date is later, that's its deadline.
+  - A new payment gets its partner's full time to dispute, and keeps that deadline as long as its
+    lead stays paid, even if the price is corrected.
+  - If an extension gives more time, the deadline is the latest `until` that was agreed for that lead
+    by the settlement's date.
   - A month's places go to its earliest leads.
-  - Nothing else is paid in the period of a first lead that's over its cap.
+  - If a prospect's first lead is over its cap, none of its other leads in that period is paid.
 - A statement lists just the leads whose standing changed, and a partner's adjustment is just the
   change in its payments. `settle` records the statement that `preview` returns, unless that changes
   nothing and its day is already settled.
@@ -207,28 +212,32 @@ src/rules.stet states the rules, and src/facts.stet says what the books mean.
 Of payouts and refunds, for any ledger and terms (src/payouts.stet and src/payout_rules.stet):
 - A payout has a row for each contract, with the figures defined above, and adds just its Payout
   column to Paid. One that's refused or sends nothing leaves the ledger as it was.
-- It never brings a partner's Paid above Earned less Held, and repeating it sends nothing.
-- With a holdback of 100, it never brings Paid above the partner's payments that are past dispute. No
-  later settlement lowers the total of those, or takes Earned below it.
-- It's refused before any settlement, and for a partner with settled leads and no contract. Otherwise
-  it's refused only if an Earned or a Paid is too large to count, or a Paid is negative. That Paid is
-  never negative is only tested.
-- A refund is recorded just if the partner is in a settlement and has been paid that much. It lowers
-  that partner's Paid by its amount, and no other's.
+- A payout never brings a partner's Paid above Earned less Held, and repeating it under the same
+  terms sends nothing.
+- With a holdback of 100, a payout never brings Paid above the partner's payments that are past
+  dispute. No later settlement lowers the total of those, or takes Earned below it.
+- A payout is refused before any settlement, or if a partner has settled leads and no contract.
+  Otherwise it's refused only if an Earned or a Paid is too large to count, or a Paid is negative.
+  That Paid is never negative is only tested.
+- A refund is recorded just if the partner is found in a settlement and has been paid at least that
+  much. It lowers that partner's Paid by its amount, and no other's.
 - `settle` changes no partner's Paid.
 
 Of an account, for any ledger and `from` (src/account.stet):
-- Every partner that's in a settlement has one, and it ends on Earned less Paid.
+- Every partner that's found in a settlement has one, and it ends on Earned less Paid.
 - Each lead that it lists, or that a duplicate in it names, is the partner's own.
 
+For both refunds and accounts, finding the partner in the settlements is only tested. So it isn't
+proved that a partner is never wrongly refused as unknown.
+
 Of any ledger (src/ledger.stet):
-- Each partner's adjustments add up to its payments that stand, its statements' days never go back,
-  and no statement changes a payment that's past dispute on the statement's date. These are checked
-  whenever a statement is recorded or read back. It's proved that a statement from `preview` passes.
+- Each partner's adjustments add up to its payments that stand, the statements are in order of date,
+  and none changes a payment that's past dispute. These are checked whenever a statement is
+  recorded or read back. It's proved that a new settlement always passes those checks.
 
 Of the command (src/main.stet and src/folder.stet):
-- It writes files in just two ways. Only `start` uses the one for a new file, which can't replace
-  another. The other saves nothing unless it found a ledger.
+- Only `start` can create a ledger, and creating one can't overwrite a file. Nothing else is saved
+  unless there's a ledger already.
 
 ## Where the proofs stop
 
