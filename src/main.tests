@@ -1030,3 +1030,32 @@ test "a settlement that extends a payment takes turns with a payout" with scenar
     check_concurrent("settle books --on 2026-03-03", "payout books")
   })
 }
+
+const recording_commands: [Str] = [
+  "start books",
+  "settle books --on 2026-02-22",
+  "payout books",
+  "refund books acme 10",
+]
+
+// The scene starts where one of those commands has something to record.
+fn with_work_for(command: Str, scene: fn()) {
+  if command == "start books" { return with_books(scene) }
+  with_earnings(() => {
+    if command != "payout books" { expect_prints("payout books", first_payout) }
+    scene()
+  })
+}
+
+const look_first = "this may have been recorded, so look in `history` before trying again"
+
+test "a command whose last sync fails says that it may have been recorded" with scenarios {
+  command = each(recording_commands)
+  with_work_for(command, () => {
+    before = read_file("books/ledger.json")
+    set_disk_fault(:error_after(1))
+    result = run_command(command)
+    expect read_file("books/ledger.json") != before
+    expect result == refusal(3, `"books/ledger.json": the system reported an error; ` + look_first)
+  })
+}
