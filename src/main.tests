@@ -1059,3 +1059,20 @@ test "a command whose last sync fails says that it may have been recorded" with 
     expect result == refusal(3, `"books/ledger.json": the system reported an error; ` + look_first)
   })
 }
+
+// Kills and power cuts leave no exit code to go by, and the all-or-nothing tests have those.
+test "whatever fails, the exit code is true to the ledger" with scenarios {
+  command = each(recording_commands)
+  with_work_for(command, () => {
+    before = read_file("books/ledger.json")
+    result = simulate(except: [:crash, :power_loss], () => run_command(command))
+    is_visible = read_file("books/ledger.json") != before
+    scenarios.power_loss()
+    is_durable = read_file("books/ledger.json") != before
+    match result.exit_code {
+      0 => expect is_visible and is_durable
+      1 | 2 => expect not is_visible and not is_durable
+      else => expect result.exit_code == 3 and result.stderr.contains(look_first)
+    }
+  })
+}
