@@ -29,6 +29,7 @@
 12. An extension never shortens a deadline, and nor does deleting or editing one, as long as the
     payment stands.
 13. Books without extensions settle exactly as they did before there were any.
+14. A command that exits 1 or 2 has recorded nothing.
 
 ## Other rules
 - Days and months end in UTC.
@@ -95,3 +96,5 @@
 - A `brought forward` line has the date given with `--from`, and lines of that date are still listed.
 - A ledger is damaged if one of its payouts or refunds isn't just what the command would have
   recorded at that point. A payout is saved with the holdbacks and minimums that it went by.
+- A save that fails exits 2 if it had nothing to add, or if the ledger is then found as it was.
+  Otherwise it exits 3, even if the ledger only can't be read, or another run has added to it.

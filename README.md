@@ -66,10 +66,14 @@ To erase an address, give all of that prospect's rows one new key of their own, 
 If you miss a row, its duplicate can become payable, and if you reuse a key, two prospects become
 one.
 
-The exit code is 1 if a command is refused, 2 for a bad argument or a file that's missing or can't be
-read or saved, and 3 if the output was lost. A million inquiries take about 5 seconds and 2 GB to
-settle or pay out. Each recorded payout is checked whenever the ledger is read, which at that size
-adds about a hundredth of a second.
+| Exit code | What happened | Was anything recorded? |
+|-|-|-|
+| 1 | The command was refused | No |
+| 2 | An argument is bad, or a file is missing or can't be read or saved | No |
+| 3 | The output was lost, or a save failed when it may already have taken effect | Perhaps, so look in `history` before trying again |
+
+A million inquiries take about 5 seconds and 2 GB to settle or pay out. Each recorded payout is
+checked whenever the ledger is read, which at that size adds about a hundredth of a second.
 
 ## More time to check a lead
 
@@ -134,8 +138,9 @@ transfer bounced, so its account shows that it's still owed, and the next payout
     2026-02-01        -27.50     0.00  payout
     2026-02-01        +27.50    27.50  refund
 
-**If a command's output is lost, look in `history`.** A second `payout` sends nothing, so it won't
-show what the first one sent, and a second `refund` is recorded as another.
+**If a command exits 3 or is cut off, look in `history` before trying again.** If its payout is
+there, send what that shows, since a second `payout` shows 0.00. If its refund is there, don't repeat
+it, since a second one is recorded as another. If it isn't there, run the command again.
 
 **Settlements that were saved before there were payouts count as paid by hand,** in full, even if
 they were negative. Later ones in the same ledger don't. Once one of those, a payout or a refund is
@@ -265,6 +270,8 @@ Of the command (src/main.stet and src/folder.stet):
   contradicts what came before it is refused.
 - Reading the books, saving, the reports and the rest of the command. That includes its passing the
   clock's date to `settle`, two runs at once, kills, power cuts and a failing disk.
+- That a command which exits 1 or 2 has recorded nothing. Each one that records is run with its calls
+  failing in turn.
 
 src/model.tests runs generated histories against a slow model, which has to agree on every standing
 and statement, and holds the ledger itself to the spec's three rules. In those histories

@@ -6,7 +6,7 @@ import time { Date }
 import ./account { account }
 import ./books { Books, BooksError }
 import ./folder {
-  BadFile, NoLedger, change_ledger, read_books, read_ledger, read_terms, start_ledger,
+  BadFile, MaybeSaved, NoLedger, change_ledger, read_books, read_ledger, read_terms, start_ledger,
 }
 import ./lead { LeadId }
 import ./ledger { Ledger }
@@ -58,11 +58,20 @@ Since is cli.Cli { from as "--from DATE" }
 // These are the only ways to write a file.
 claim never uses files except [files.read, start_ledger, change_ledger]
 
+fn Command.can_record(self) -> Bool {
+  match self {
+    :start(_) | :settle(_, _) | :refund(_, _, _) => true
+    :payout(_, mode) => not mode.dry_run
+    :preview(_, _) | :account(_, _, _) | :history(_) => false
+  }
+}
+
 fn today() -> Date { time.date(Clock.now()) }
 
 // Returns what to print.
 fn run(command: Command) -> Text {
   claim if command is not :start(_) { start_ledger never called }
+  claim if not command.can_record() { change_ledger never called }
 
   match command {
     :start(folder) => start(folder.path())
@@ -150,10 +159,19 @@ fn refund(folder: Path, partner: Str, amount: RefundAmount) -> Text {
   output
 }
 
+// Trying again blindly could record a refund twice, or hide a payout that was never sent.
+fn report_maybe_recorded(problem: LogLine) -> u8 {
+  io.report(
+    3,
+    "leads: {problem}; this may have been recorded, so look in `history` before trying again",
+  )
+}
+
 fn main() -> u8 {
   command = cli.read<Command>("leads") catch e { return cli.report(e) }
   output = run(command) catch e {
     return match e {
+      MaybeSaved(save) => report_maybe_recorded("{save.cause}")
       io.Error(error) => io.report(2, "leads: {error}")
       BadFile(file) => io.report(2, "leads: {file.name}: {system.unquoted_line(file.reason)}")
       NoLedger(missing) => io.report(2, "leads: {missing}")
@@ -164,6 +182,7 @@ fn main() -> u8 {
   }
 
   io.write_stdout(output) catch e {
+    if command.can_record() { return report_maybe_recorded("output was lost: {e}") }
     return io.report(3, "leads: output was lost, but `leads history` has all that was saved: {e}")
   }
 

@@ -1076,3 +1076,17 @@ test "whatever fails, the exit code is true to the ledger" with scenarios {
     }
   })
 }
+
+test "a save that's known to have recorded nothing exits 2" with scenarios {
+  command = each(recording_commands)
+  (fault, reason) = each(
+    (DiskFault.full, "the disk is full"),
+    (DiskFault.error_after(0), "the system reported an error"),
+  )
+  with_work_for(command, () => {
+    before = read_file("books/ledger.json")
+    set_disk_fault(fault)
+    expect run_command(command) == refusal(2, `"books/ledger.json": ` + reason)
+    expect read_file("books/ledger.json") == before
+  })
+}
