@@ -1090,3 +1090,76 @@ test "a save that's known to have recorded nothing exits 2" with scenarios {
     expect read_file("books/ledger.json") == before
   })
 }
+
+const two_partners = `{"exclusion_days": 30, "partners": {`
+  + `"acme": {"dispute_days": 30, "prices": {"2026-01-01": 40}}, `
+  + `"bolt": {"dispute_days": 20, "prices": {"2026-01-01": 25}}}}`
+
+const two_inquiries = """
+  lead,partner,prospect,received
+  A1,acme,ann@example.com,2026-01-05T09:00:00Z
+  A2,acme,bob@example.com,2026-01-12T09:00:00Z
+
+  """
+
+const both_paid = """
+  Settlement of 2026-02-01
+
+  Lead  Partner  Received    Amount  Was  Now
+  A1    acme     2026-01-05  +40.00  new  paid, deadline 2026-03-03
+  A2    acme     2026-01-12  +40.00  new  paid, deadline 2026-03-03
+
+  Partner  Adjustment
+  acme         +80.00
+  bolt           0.00
+
+  """
+
+// The scene starts with two of acme's leads, no reviews and an empty ledger.
+fn with_two_leads(scene: fn()) {
+  with_ledger(() => {
+    set_clock(date("2026-06-01").start_of_day())
+    write_file("books/terms.json", two_partners)
+    write_file("books/inquiries.csv", two_inquiries)
+    write_file("books/rejections.csv", "lead,on\n")
+    write_file("books/merges.csv", "lead,same_as,on\n")
+    scene()
+  })
+}
+
+fn warned(stdout: Str, warnings: [Str]) -> CommandResult {
+  CommandResult { stdout, stderr: warnings.map(warning => "leads: {warning}\n").join("") }
+}
+
+test "rows that are dated ahead wait, with a warning" with scenarios {
+  command = each("preview", "settle")
+  (file, contents, warning) = each(
+    (
+      "rejections.csv",
+      "lead,on\nA2,2026-02-02\nA1,2072-01-05\n",
+      "2 dated after this settlement, the latest 2072-01-05 (lead A1)",
+    ),
+    (
+      "inquiries.csv",
+      two_inquiries
+        + "B2,bolt,cy@example.com,2026-02-01T20:00:00-08:00\n"
+        + "B1,bolt,dee@example.com,2026-02-02T18:00:00Z\n",
+      "2 dated after this settlement, the latest 2026-02-02 (lead B2)",
+    ),
+    (
+      "merges.csv",
+      "lead,same_as,on,checked in 2026\nA2,A1,2062-01-20,yes\n",
+      "1 dated after this settlement, the latest 2062-01-20 (lead A2)",
+    ),
+    (
+      "extensions.csv",
+      "lead,until,on\nA1,2026-03-01,2026-02-01\nA2,2026-05-31,2026-03-04\n",
+      "1 dated after this settlement, the latest 2026-03-04 (lead A2)",
+    ),
+  )
+  with_two_leads(() => {
+    write_file("books/{file}", contents)
+    expect run_command("{command} books --on 2026-02-01")
+      == warned(both_paid, ["{file}: {warning}"])
+  })
+}
