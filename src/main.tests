@@ -9,6 +9,7 @@ import server/scenarios {
 import ./books { Books }
 import ./caps { CapTooLow }
 import ./histories { History, days_after }
+import ./model { model_warnings }
 import ./samples { date }
 import ./saving { decode_ledger }
 
@@ -254,22 +255,28 @@ fn keeps_final_payments(before: Ledger, after: Ledger, today: Date) -> Bool {
   )
 }
 
-// Runs the command with any date from the last settlement's up to today.
+// Runs the command with any date from the last settlement's up to today. Warnings or not, it has to
+// print and save just what the library would, and a refusal comes with none.
 fn expect_settles_in_time(edit history: History, edit rng: Rng) {
   (before, today) = (saved_ledger(), history.today)
   days_open = time.days_between(before.statements.last()?.day else today, today)
   day = days_after(today, -rng.between(0, days_open))
   var wanted = copy before
-  _ = resettle.settle(edit wanted, history.books, day) catch CapTooLow(_) {
+  statement = resettle.settle(edit wanted, history.books, day) catch CapTooLow(_) {
     return history.raise_caps()
   }
 
   write_books(history.books)
   set_clock(today.start_of_day() + 1m * rng.between(1, 24 * 60 - 1))
-  exit_code = run_command("settle books --on {day}").exit_code
+  printed = warned(report(statement), model_warnings(history.books, day))
+  expect run_command("preview books --on {day}") == printed
+  result = run_command("settle books --on {day}")
   expect keeps_final_payments(before, saved_ledger(), today)
-  expect (exit_code, saved_ledger())
-    == if keeps_final_payments(before, wanted, today) { (0, wanted) } else { (1, before) }
+  if keeps_final_payments(before, wanted, today) {
+    expect result == printed and saved_ledger() == wanted
+  } else {
+    expect result.exit_code == 1 and result.stderr.lines().size == 1 and saved_ledger() == before
+  }
 }
 
 test "any date is settled, unless it changes what's now past dispute" (seed: Int) with scenarios {
@@ -1127,7 +1134,7 @@ fn with_two_leads(scene: fn()) {
   })
 }
 
-fn warned(stdout: Str, warnings: [Str]) -> CommandResult {
+fn warned(stdout: Str, warnings: [Text]) -> CommandResult {
   CommandResult { stdout, stderr: warnings.map(warning => "leads: {warning}\n").join("") }
 }
 

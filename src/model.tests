@@ -145,6 +145,27 @@ fn model_standings(rows: [Row]) -> Standings? {
   standings
 }
 
+// What a settlement on `day` has to say of the rows that it passes over. Dates are compared as
+// text.
+pub fn model_warnings(books: Books, day: Date) -> List<Text> {
+  files: List<(Text, List<(Text, LeadId)>)> = [
+    ("inquiries", books.inquiries.map(row => (Text("{row.received}"[..10]), row.lead))),
+    ("rejections", books.rejections.map(row => ("{row.on}", row.lead))),
+    ("merges", books.merges.map(row => ("{row.on}", row.lead))),
+    ("extensions", books.extensions.map(row => ("{row.on}", row.lead))),
+  ]
+  var lines = List<Text>()
+  for (name, rows) in files {
+    ahead = rows.filter(row => row.0 > "{day}")
+    (latest, lead) = ahead.first_where(row => ahead.all(other => other.0 <= row.0)) else continue
+    lines.push(
+      "{name}.csv: {ahead.size} dated after this settlement, the latest {latest} (lead {lead})"
+    )
+  }
+
+  lines
+}
+
 fn cents_paid_to(partner: Str, rows: [Row], standings: Standings) -> Int {
   rows
     .filter(row => row.partner == partner)
