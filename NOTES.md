@@ -30,6 +30,8 @@
     payment stands.
 13. Books without extensions settle exactly as they did before there were any.
 14. A command that exits 1 or 2 has recorded nothing.
+15. A warning never changes a statement, the ledger or an exit code, and books with no rows to warn of
+    give none.
 
 ## Other rules
 - Days and months end in UTC.
@@ -98,3 +100,6 @@
   recorded at that point. A payout is saved with the holdbacks and minimums that it went by.
 - A save that fails exits 2 if it had nothing to add, or if the ledger is then found as it was.
   Otherwise it exits 3, even if the ledger only can't be read, or another run has added to it.
+- Warnings follow the statement, even if its output was lost. They go by the settlement's date, also
+  when that's dated back, and take the files in the order of README.md's table.
+- A warning quotes a lead id that isn't one plain word, as a refusal does.

@@ -75,6 +75,18 @@ one.
 A million inquiries take about 5 seconds and 2 GB to settle or pay out. Each recorded payout is
 checked whenever the ledger is read, which at that size adds about a hundredth of a second.
 
+## Warnings
+
+With a statement, `settle` and `preview` warn on standard error of rows that it passes over. Warnings
+aren't saved, and don't change the statement or the exit code.
+
+    leads: rejections.csv: 2 dated after this settlement, the latest 2072-01-05 (lead A1)
+
+There's one such line for each CSV file that has rows dated after the settlement. Those wait for a
+later one, so **check that the date isn't mistyped.** A row's date is its `on`, or the UTC day of
+`received`. Of the rows with the latest date, the line names the `lead` of the first in the file. The
+example gives some, since its books run on into March.
+
 ## More time to check a lead
 
 If a partner agrees on February 10 that lead A3 can be disputed through April 30, add a row to

@@ -14,6 +14,7 @@ import ./payouts
 import ./report { report, report_account, report_history, report_payout, report_refund }
 import ./resettle { FutureDay }
 import ./transfer { RefundAmount, read_refund_amount }
+import ./warnings { Warning, warnings }
 
 // Resettles payments for sales leads. FOLDER has terms.json, inquiries.csv, rejections.csv,
 // merges.csv and perhaps extensions.csv, and settlements are saved there in ledger.json.
@@ -68,15 +69,17 @@ fn Command.can_record(self) -> Bool {
 
 fn today() -> Date { time.date(Clock.now()) }
 
+data Output { text: Text, warnings: List<Warning> = [] }
+
 // Returns what to print.
-fn run(command: Command) -> Text {
+fn run(command: Command) -> Output {
   claim if command is not :start(_) { start_ledger never called }
   claim if not command.can_record() { change_ledger never called }
 
-  match command {
+  text = match command {
     :start(folder) => start(folder.path())
-    :settle(folder, when) => settle(folder.path(), when.on)
-    :preview(folder, when) => preview(folder.path(), when.on else today())
+    :settle(folder, when) => return settle(folder.path(), when.on)
+    :preview(folder, when) => return preview(folder.path(), when.on else today())
     :payout(folder, mode) if mode.dry_run => preview_payout(folder.path())
     :payout(folder, _) => pay_out(folder.path())
     :refund(folder, partner, amount) => refund(folder.path(), partner, amount.value)
@@ -84,6 +87,8 @@ fn run(command: Command) -> Text {
       report_account(account(read_ledger(folder.path()), partner, since.from))
     :history(folder) => report_history(read_ledger(folder.path()))
   }
+
+  Output { text }
 }
 
 fn start(folder: Path) -> Text {
@@ -91,8 +96,8 @@ fn start(folder: Path) -> Text {
   "Started an empty ledger.\n"
 }
 
-fn settle(folder: Path, on: Date?) -> Text {
-  var output = ""
+fn settle(folder: Path, on: Date?) -> Output {
+  var output = Output { text: "" }
   change_ledger(folder, (edit ledger) => {
     // The books and the clock are read during this run's turn, which may come after a long wait.
     // Old books could undo a newer settlement, and an old date could reopen a dispute.
@@ -106,20 +111,20 @@ fn settle(folder: Path, on: Date?) -> Text {
       refuse_unknown_lead(id, books)
     }
 
-    output = report(statement)
+    output = Output { text: report(statement), warnings: warnings(books, statement.day) }
   })
 
   output
 }
 
-fn preview(folder: Path, day: Date) -> Text {
+fn preview(folder: Path, day: Date) -> Output {
   ledger = read_ledger(folder) catch io.Error { reason: :missing, .. } { Ledger.new() }
   books = read_books(folder)
   statement = resettle.preview(ledger, books, day) catch BooksError.unknown_lead(id) {
     refuse_unknown_lead(id, books)
   }
 
-  report(statement)
+  Output { text: report(statement), warnings: warnings(books, day) }
 }
 
 data UnknownExtendedLead { lead: LeadId }
@@ -167,6 +172,16 @@ fn report_maybe_recorded(problem: LogLine) -> u8 {
   )
 }
 
+// Returns the exit code.
+fn print(text: Str, command: Command) -> u8 {
+  io.write_stdout(text) catch e {
+    if command.can_record() { return report_maybe_recorded("output was lost: {e}") }
+    return io.report(3, "leads: output was lost, but `leads history` has all that was saved: {e}")
+  }
+
+  0
+}
+
 fn main() -> u8 {
   command = cli.read<Command>("leads") catch e { return cli.report(e) }
   output = run(command) catch e {
@@ -181,10 +196,8 @@ fn main() -> u8 {
     }
   }
 
-  io.write_stdout(output) catch e {
-    if command.can_record() { return report_maybe_recorded("output was lost: {e}") }
-    return io.report(3, "leads: output was lost, but `leads history` has all that was saved: {e}")
-  }
-
-  0
+  // The warnings come last, so that a long statement doesn't push them off the screen.
+  exit_code = print(output.text, command)
+  for warning in output.warnings { Log.line("leads: {warning}") }
+  exit_code
 }

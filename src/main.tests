@@ -38,6 +38,10 @@ fn refusal(exit_code: u8, message: Str) -> CommandResult {
   CommandResult { exit_code, stderr: "leads: {message}\n" }
 }
 
+fn warned(stdout: Str, warnings: [Text]) -> CommandResult {
+  CommandResult { stdout, stderr: warnings.map(warning => "leads: {warning}\n").join("") }
+}
+
 const first_report = """
   Settlement of 2026-02-01
 
@@ -54,9 +58,16 @@ const first_report = """
 
   """
 
+const a3_merge_waits = "merges.csv: 1 dated after this settlement, the latest 2026-02-12 (lead A3)"
+
+const first_warnings: [Text] = [
+  "rejections.csv: 2 dated after this settlement, the latest 2026-03-25 (lead A2)",
+  a3_merge_waits,
+]
+
 test "a preview prints the statement, and saves nothing" with scenarios {
   with_books(() => {
-    expect run_command("preview books --on 2026-02-01") == CommandResult { stdout: first_report }
+    expect run_command("preview books --on 2026-02-01") == warned(first_report, first_warnings)
     expect run_command("preview books").stdout
       .starts_with("Settlement of {time.date(Clock.now())}\n")
     expect read_file("books/ledger.json") is none
@@ -159,7 +170,7 @@ fn with_ledger(scene: fn()) {
 }
 
 fn settle_january() {
-  expect run_command("settle books --on 2026-02-01") == CommandResult { stdout: first_report }
+  expect run_command("settle books --on 2026-02-01") == warned(first_report, first_warnings)
 }
 
 test "each settlement builds on the last, and the history repeats them" with scenarios {
@@ -363,6 +374,7 @@ test "a settlement whose output is lost is still in the history" with scenarios 
     process = start_command("settle books --on 2026-02-01")
     process.close_output()
     expect process.wait_for_exit(1m) == 3
+    expect process.stderr().ends_with(warned("", first_warnings).stderr)
     expect run_command("history books") == CommandResult { stdout: first_report }
   })
 }
@@ -614,8 +626,8 @@ const second_payout = """
 
   """
 
-fn expect_prints(command: Str, stdout: Str) {
-  expect run_command(command) == CommandResult { stdout }
+fn expect_prints(command: Str, stdout: Str, warnings: [Text] = []) {
+  expect run_command(command) == warned(stdout, warnings)
 }
 
 // The scene starts after the first settlement of books that have holdbacks.
@@ -625,7 +637,11 @@ fn with_earnings(scene: fn()) {
     write_file("books/terms.json", payout_terms)
     write_file("books/inquiries.csv", payout_inquiries)
     write_file("books/rejections.csv", "lead,on\nA1,2026-02-10\n")
-    expect_prints("settle books --on 2026-02-01", first_settlement)
+    expect_prints("settle books --on 2026-02-01", first_settlement, [
+      "inquiries.csv: 1 dated after this settlement, the latest 2026-02-10 (lead C2)",
+      "rejections.csv: 1 dated after this settlement, the latest 2026-02-10 (lead A1)",
+      a3_merge_waits,
+    ])
     scene()
   })
 }
@@ -959,6 +975,9 @@ const account_after_extensions = """
 
   """
 
+const a1_rejection_waits =
+  "rejections.csv: 1 dated after this settlement, the latest 2026-04-10 (lead A1)"
+
 fn write_extensions(rows: [Str]) {
   write_file("books/extensions.csv", "lead,until,on\n{rows.join("\n")}\n")
 }
@@ -972,18 +991,21 @@ fn with_extensions(scene: fn()) {
     write_file("books/rejections.csv", "lead,on\nA1,2026-04-10\n")
     write_file("books/merges.csv", "lead,same_as,on\n")
     write_file("books/extensions.csv", extensions)
-    expect_prints("settle books --on 2026-02-01", extended_when_paid)
+    expect_prints("settle books --on 2026-02-01", extended_when_paid, [
+      a1_rejection_waits,
+      "extensions.csv: 2 dated after this settlement, the latest 2026-02-12 (lead A3)",
+    ])
     scene()
   })
 }
 
 test "a moved deadline is in the statement and the account, and holds money back" with scenarios {
   with_extensions(() => {
-    expect_prints("preview books --on 2026-02-12", extended_later)
+    expect_prints("preview books --on 2026-02-12", extended_later, [a1_rejection_waits])
     write_extensions(["B1,2026-06-30,2026-01-28"])
     expect_prints("preview books --on 2026-04-15", rejected_in_extra_time)
     write_extensions(["B1,2026-06-30,2026-01-28", "C1,2126-06-30,2026-03-10"])
-    expect_prints("settle books --on 2026-03-10", extended_for_core)
+    expect_prints("settle books --on 2026-03-10", extended_for_core, [a1_rejection_waits])
     expect_prints("payout books", payout_after_extensions)
     expect_prints("account books core", account_after_extensions)
   })
@@ -1132,10 +1154,6 @@ fn with_two_leads(scene: fn()) {
     write_file("books/merges.csv", "lead,same_as,on\n")
     scene()
   })
-}
-
-fn warned(stdout: Str, warnings: [Text]) -> CommandResult {
-  CommandResult { stdout, stderr: warnings.map(warning => "leads: {warning}\n").join("") }
 }
 
 test "rows that are dated ahead wait, with a warning" with scenarios {

@@ -12,6 +12,7 @@ import ./resettle { preview, settle }
 import ./saving { decode_ledger, encode_ledger }
 import ./statement { Statement }
 import ./terms { Exclusion }
+import ./warnings { warnings }
 
 type Standings = Map<LeadId, Standing>
 
@@ -239,6 +240,8 @@ fn expect_history_settles(seed: Int) {
     expect_statement(settle(edit ledger, history.books, history.today), rows, before, after)
     expect ledger.entries.size == after.size
     for id, standing in after { expect ledger.entries[id].standing == standing }
+    expect warnings(history.books, history.today).map(warning => "{warning}")
+      == model_warnings(history.books, history.today)
     expect_no_harm(ledger, rows)
     expect_at_rest(ledger, history, edit rng)
     before = after

@@ -36,9 +36,14 @@ test "$(cat payout.* | awk '$1 == "acme" { sum += $5 } END { print sum }')" = 12
 test "$(grep -c ' payout$' account)" = 1
 grep -q "duplicate of another partner's lead" account
 
-"$PROGRAM" preview books --on 2026-02-15 > second
+"$PROGRAM" preview books --on 2026-02-15 > second 2> warnings
 grep -qx 'acme  *-80.00' second
 grep -qx 'bolt  *-2.50' second
+grep -q '^leads: rejections.csv: 1 dated after' warnings
+
+# A warning that can't be written changes neither the statement nor the exit code.
+"$PROGRAM" preview books --on 2026-02-15 > unwarned 2>&-
+cmp second unwarned
 
 # By the real clock, it's too late to take those payments back.
 status=0
