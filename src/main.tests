@@ -1188,3 +1188,28 @@ test "rows that are dated ahead wait, with a warning" with scenarios {
       == warned(both_paid, ["{file}: {warning}"])
   })
 }
+
+test "a row that was appended to a header with no line ending is refused" with scenarios {
+  command = each("preview", "settle")
+  (file, contents, column) = each(
+    ("rejections.csv", "lead,on,whyA1,2026-01-20,bogus\n", "2026-01-20"),
+    (
+      "inquiries.csv",
+      "received,lead,partner,prospect,source2026-01-05T09:00:00Z,A1,acme,ann@example.com,web\n",
+      "source2026-01-05T09:00:00Z",
+    ),
+  )
+  reason = "the column name {column} has a date in it, so the header may lack a line ending"
+  with_two_leads(() => {
+    write_file("books/{file}", contents)
+    expect run_command("{command} books --on 2026-02-01") == refusal(2, "{file}: {reason}")
+    expect saved_ledger() == Ledger.new()
+  })
+}
+
+test "a header alone needs no line ending" with scenarios {
+  with_two_leads(() => {
+    write_file("books/rejections.csv", "lead,on,why")
+    expect_prints("preview books --on 2026-02-01", both_paid)
+  })
+}
