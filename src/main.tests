@@ -1213,3 +1213,52 @@ test "a header alone needs no line ending" with scenarios {
     expect_prints("preview books --on 2026-02-01", both_paid)
   })
 }
+
+// The cells of one row of each file, under their columns' names.
+const sample_rows: [(Str, [(Str, Str)])] = [
+  (
+    "inquiries.csv",
+    [("lead", "B1"), ("partner", "bolt"), ("prospect", "cy"), ("received", "2026-01-20T09:00:00Z")],
+  ),
+  ("rejections.csv", [("lead", "A1"), ("on", "2026-01-20")]),
+  ("merges.csv", [("lead", "A2"), ("same_as", "A1"), ("on", "2026-01-20")]),
+  ("extensions.csv", [("lead", "A1"), ("until", "2026-04-30"), ("on", "2026-01-20")]),
+]
+
+// None of these names has a date, though some come close.
+const extra_columns: [Str] = [
+  "why", "", "größe", "checked in 2026", "2026-01", "2026-1-5", "sku 1234-56-78", "note 1",
+]
+
+fn csv_line(cells: [Str], is_quoted: Bool) -> Text {
+  cells.map(cell => if is_quoted { "\"{cell}\"" } else { Text(cell) }).join(",")
+}
+
+fn expect_row_is_never_lost(seed: Int) {
+  var rng = random.new(seed)
+  (file, needed) = sample_rows[rng.below(sample_rows.size)]
+  var columns = needed.list()
+  for at, name in extra_columns {
+    if rng.chance(0.4) {
+      columns.push((name, extra_columns[(at + 1) % extra_columns.size]))
+    }
+  }
+
+  rng.shuffle(edit columns)
+  header = csv_line(columns.map(column => column.0), rng.chance(0.2))
+  row = csv_line(columns.map(column => column.1), rng.chance(0.2))
+  write_file("books/{file}", "{header}\n{row}\n")
+  whole = run_command("preview books --on 2026-02-01")
+  expect whole.exit_code == 0 and whole.stderr == "" and whole.stdout != both_paid
+
+  for joined in ["{header}{row}\n", "{header}\n{row}{row}\n"] {
+    write_file("books/{file}", joined)
+    result = run_command("preview books --on 2026-02-01")
+    expect result.exit_code == 2 and result.stderr.starts_with("leads: {file}: ")
+  }
+}
+
+test "in any columns, a row counts, and is refused if it's joined to the line before" (seed: Int)
+    with scenarios {
+  with_two_leads(() => expect_row_is_never_lost(seed))
+}
