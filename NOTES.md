@@ -103,3 +103,4 @@
 - Warnings follow the statement, even if its output was lost. They go by the settlement's date, also
   when that's dated back, and take the files in the order of README.md's table.
 - A warning quotes a lead id that isn't one plain word, as a refusal does.
+- Only a day that exists counts as a date in a column's name, so `sku 1234-56-78` is allowed.

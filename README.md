@@ -47,6 +47,10 @@ books that have never been settled. It refuses if there's a ledger.json already,
 | extensions.csv | `lead,until,on`, giving more time to dispute a lead. It's the only one of the books that may be left out |
 | ledger.json | Every statement, payout and refund so far. `start` creates it, and `settle`, `payout` and `refund` add to it. Without it, those and `account` refuse, and `preview` shows a first settlement. If it's lost, restore it, since a new one would pay every lead afresh |
 
+A CSV file's extra columns are ignored, but **no column's name may contain a date** written like
+2027-01-05. Such a file is refused with exit 2, since that's how a row looks when it's been appended to
+a header with no line ending.
+
 `exclusion_days` is a number or a schedule, and each length is at least 1.
 - **To change the period from now on, use a schedule,** such as `{"2026-01-01": 30, "2026-02-01":
   7}`. Each entry holds from its date until the next, and a lead's period has the length in force on

@@ -2,6 +2,7 @@
 import csv { Csv }
 import io
 import json
+import time { Date }
 import ./books { Books, Extension, Inquiry, Merge, Rejection }
 import ./ledger { Ledger }
 import ./saving { decode_ledger, encode_ledger }
@@ -52,7 +53,26 @@ pub fn read_terms(folder: Path) -> Terms {
 
 fn read_rows<T: Csv + Owned>(folder: Path, name: Str) -> List<T> {
   text = io.read_text("{folder}/{name}")
+  header = csv.named_reader(text, ',') catch e { fail BadFile { name, reason: "{e}" } }
+
+  // A row that's joined to the header would pass for extra columns, but every row has a date.
+  if header.names.first_where(column => has_date(column)) is some(column) {
+    reason: LogLine =
+      "the column name {column} has a date in it, so the header may lack a line ending"
+    fail BadFile { name, reason: "{reason}" }
+  }
+
   csv.decode<T>(text, ',') catch e { fail BadFile { name, reason: "{e}" } }
+}
+
+const date_size = "2027-01-05".size
+
+fn has_date(text: [u8]) -> Bool {
+  for end in date_size..=text.size {
+    if Date.parse(text[end - date_size..end]) is not none { return true }
+  }
+
+  false
 }
 
 // Even a damaged ledger is kept, since it may be the only record of what's been paid.
