@@ -1262,3 +1262,57 @@ test "in any columns, a row counts, and is refused if it's joined to the line be
     with scenarios {
   with_two_leads(() => expect_row_is_never_lost(seed))
 }
+
+const extended_in_time = """
+  Settlement of 2026-03-03
+
+  Lead  Partner  Received    Amount  Was                        Now
+  A1    acme     2026-01-05    0.00  paid, deadline 2026-03-03  paid, deadline 2026-04-30
+
+  Partner  Adjustment
+  acme           0.00
+  bolt           0.00
+
+  """
+
+const not_extended = """
+  Settlement of 2026-03-10
+
+  No lead has changed.
+
+  Partner  Adjustment
+  acme           0.00
+  bolt           0.00
+
+  """
+
+const rejected_too_late = """
+  Settlement of 2026-05-31
+
+  Lead  Partner  Received    Amount  Was                        Now
+  A2    acme     2026-01-12    0.00  paid, deadline 2026-03-03  rejected, but past dispute
+
+  Partner  Adjustment
+  acme           0.00
+  bolt           0.00
+
+  """
+
+test "an extension that's settled too late leaves the payment final, with a warning"
+    with scenarios {
+  with_two_leads(() => {
+    expect_prints("settle books --on 2026-02-01", both_paid)
+    write_extensions(["A1,2026-04-30,2026-02-20", "A2,2026-05-31,2026-03-04"])
+    expect_prints("preview books --on 2026-03-03", extended_in_time, [
+      "extensions.csv: 1 dated after this settlement, the latest 2026-03-04 (lead A2)",
+    ])
+
+    too_late = ["A1", "A2"].map(
+      lead => "extensions.csv: too late for lead {lead}, whose deadline was 2026-03-03"
+    )
+    expect_prints("settle books --on 2026-03-10", not_extended, too_late)
+    write_file("books/rejections.csv", "lead,on\nA2,2026-05-20\n")
+    expect_prints("preview books --on 2026-05-31", rejected_too_late, too_late[1..])
+    expect run_command("preview books --on 2026-06-01").stderr == ""
+  })
+}
