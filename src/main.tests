@@ -279,7 +279,7 @@ fn expect_settles_in_time(edit history: History, edit rng: Rng) {
 
   write_books(history.books)
   set_clock(today.start_of_day() + 1m * rng.between(1, 24 * 60 - 1))
-  printed = warned(report(statement), model_warnings(history.books, day))
+  printed = warned(report(statement), model_warnings(wanted, history.books, day))
   expect run_command("preview books --on {day}") == printed
   result = run_command("settle books --on {day}")
   expect keeps_final_payments(before, saved_ledger(), today)

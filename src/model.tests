@@ -146,9 +146,8 @@ fn model_standings(rows: [Row]) -> Standings? {
   standings
 }
 
-// What a settlement on `day` has to say of the rows that it passes over. Dates are compared as
-// text.
-pub fn model_warnings(books: Books, day: Date) -> List<Text> {
+// What the settlement on `day` that left this ledger has to say of the rows that it passed over.
+pub fn model_warnings(ledger: Ledger, books: Books, day: Date) -> List<Text> {
   files: List<(Text, List<(Text, LeadId)>)> = [
     ("inquiries", books.inquiries.map(row => (Text("{row.received}"[..10]), row.lead))),
     ("rejections", books.rejections.map(row => ("{row.on}", row.lead))),
@@ -162,6 +161,15 @@ pub fn model_warnings(books: Books, day: Date) -> List<Text> {
     lines.push(
       "{name}.csv: {ahead.size} dated after this settlement, the latest {latest} (lead {lead})"
     )
+  }
+
+  // Someone counts on each of these rows. If a payment didn't get that time, they must be told.
+  for row in books.extensions.filter(row => row.on <= day <= row.until) {
+    if ledger.payment_for(row.lead)?.deadline is some(deadline) and deadline < row.until {
+      lines.push_unique(
+        "extensions.csv: too late for lead {row.lead}, whose deadline was {deadline}"
+      )
+    }
   }
 
   lines
@@ -241,7 +249,7 @@ fn expect_history_settles(seed: Int) {
     expect ledger.entries.size == after.size
     for id, standing in after { expect ledger.entries[id].standing == standing }
     expect warnings(history.books, history.today).map(warning => "{warning}")
-      == model_warnings(history.books, history.today)
+      == model_warnings(ledger, history.books, history.today)
     expect_no_harm(ledger, rows)
     expect_at_rest(ledger, history, edit rng)
     before = after
