@@ -1,15 +1,13 @@
 # Notes
 
 ## Open questions
-- Should an extension reopen a payment that's already past dispute? The ticket moves any deadline to
-  a later `until`, but rule 2 says that such a payment never changes, and by rule 10 it may have been
-  paid out for good. So it doesn't, even if the partner agreed before the deadline and only the
-  settlement came late.
+None.
 
 ## Rules that must always hold
 1. We never pay twice for one prospect within an exclusion period, however its address is capitalized
    and however the period's length changes, unless both payments are already past dispute.
-2. A payment past its dispute deadline is never taken back or changed, even by an extension.
+2. A payment past its dispute deadline is never taken back or changed, even by an extension, whenever
+   that was agreed.
 3. No partner is paid for more leads in a month than that month's cap.
 4. No partner goes unpaid without cause: an unpaid lead was rejected, is a duplicate, or found its
    month full.
@@ -101,6 +99,7 @@
 - A save that fails exits 2 if it had nothing to add, or if the ledger is then found as it was.
   Otherwise it exits 3, even if the ledger only can't be read, or another run has added to it.
 - Warnings follow the statement, even if its output was lost. They go by the settlement's date, also
-  when that's dated back, and take the files in the order of README.md's table.
+  when that's dated back, and take the files in the order of README.md's table. Those of extensions
+  that came too late are last, in the order of each lead's first such row.
 - A warning quotes a lead id that isn't one plain word, as a refusal does.
 - Only a day that exists counts as a date in a column's name, so `sku 1234-56-78` is allowed.

@@ -91,6 +91,13 @@ later one, so **check that the date isn't mistyped.** A row's date is its `on`, 
 `received`. Of the rows with the latest date, the line names the `lead` of the first in the file. The
 example gives some, since its books run on into March.
 
+    leads: extensions.csv: too late for lead A1, whose deadline was 2026-03-03
+
+There's one such line for each lead whose payment is past dispute, and that has an extension whose
+`on` is on or before the settlement's date and whose `until` is on or after it. The payment stays
+final, so **tell the sales team that they can't dispute it.** The line comes with every statement until
+that `until` has passed, or the row is deleted.
+
 ## More time to check a lead
 
 If a partner agrees on February 10 that lead A3 can be disputed through April 30, add a row to
@@ -102,7 +109,7 @@ extensions.csv, creating the file if need be, and run `settle`:
 The statement lists the old deadline under Was and the new one under Now. The partner's account shows
 the change too, and holdbacks go by the new deadline.
 - **Settle by the old deadline.** Once a payment is past dispute, it's final and may have been paid
-  out for good. A row then does nothing, whatever its `on`, and the statement doesn't mention it.
+  out for good. A row then does nothing, whatever its `on`, but give a warning.
 - The latest `until` of a lead's rows counts, and only if it's later than the deadline. A row whose
   `on` is after the settlement's date waits for a later one.
 - A row does nothing while its lead is unpaid. When the lead is paid, it gets the later of its usual
@@ -188,6 +195,10 @@ days. `resettle.preview` changes nothing, and `report.report` writes a statement
 To record an extension, import `Extension` from `books`, and call
 `books.extensions.push(Extension { lead, until, on: today })` before you settle. One for an unknown
 lead fails with `BooksError.unknown_lead`, which is the same case and message as for a rejection.
+
+To get the warnings that go with a statement, import `warnings` from `sales/resettle/warnings`, and
+call `warnings(ledger, books, day)`, before or after you settle. Each is a `:dated_ahead(sheet, count,
+latest, lead)` or a `:too_late(lead, deadline)`, and prints as above, without the `leads: `.
 
 The module `payouts` has `pay_out(edit ledger, terms)`, `preview_payout(ledger, terms)` and
 `refund(edit ledger, partner, amount)`, and `account` has `account(ledger, partner, from)`. Save the

@@ -111,7 +111,7 @@ fn settle(folder: Path, on: Date?) -> Output {
       refuse_unknown_lead(id, books)
     }
 
-    output = Output { text: report(statement), warnings: warnings(books, statement.day) }
+    output = Output { text: report(statement), warnings: warnings(ledger, books, statement.day) }
   })
 
   output
@@ -124,7 +124,7 @@ fn preview(folder: Path, day: Date) -> Output {
     refuse_unknown_lead(id, books)
   }
 
-  Output { text: report(statement), warnings: warnings(books, day) }
+  Output { text: report(statement), warnings: warnings(ledger, books, day) }
 }
 
 data UnknownExtendedLead { lead: LeadId }

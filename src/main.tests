@@ -1316,3 +1316,12 @@ test "an extension that's settled too late leaves the payment final, with a warn
     expect run_command("preview books --on 2026-06-01").stderr == ""
   })
 }
+
+test "a lead's id can't add a line to a warning" with scenarios {
+  with_two_leads(() => {
+    write_file("books/inquiries.csv", "{two_inquiries}\"B\n1\",bolt,cy,2026-02-02T00:00:00Z\n")
+    expect_prints("preview books --on 2026-02-01", both_paid, [
+      `inquiries.csv: 1 dated after this settlement, the latest 2026-02-02 (lead "B\x0a1")`,
+    ])
+  })
+}

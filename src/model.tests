@@ -248,7 +248,7 @@ fn expect_history_settles(seed: Int) {
     expect_statement(settle(edit ledger, history.books, history.today), rows, before, after)
     expect ledger.entries.size == after.size
     for id, standing in after { expect ledger.entries[id].standing == standing }
-    expect warnings(history.books, history.today).map(warning => "{warning}")
+    expect warnings(ledger, history.books, history.today).map(warning => "{warning}")
       == model_warnings(ledger, history.books, history.today)
     expect_no_harm(ledger, rows)
     expect_at_rest(ledger, history, edit rng)

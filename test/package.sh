@@ -82,6 +82,42 @@ stet run src/main.stet > printed
 grep -q '^A1 .* paid, deadline 2026-06-30$' printed
 grep -qx 'refused Z9' printed
 
+# A caller can get the warnings, as data or as text.
+cat > src/main.stet <<'END'
+import time { Date }
+import sales/resettle { settle }
+import sales/resettle/books { Books, Extension, Inquiry, Rejection }
+import sales/resettle/ledger { Ledger }
+import sales/resettle/terms { Contract, Terms }
+import sales/resettle/warnings { warnings }
+
+fn main() {
+  day = Date { year: 2026, month: 1, day: 5 }
+  contract = Contract { dispute_days: 45, prices: Map.of_pairs([(day, 40)]) }
+  var books = Books {
+    terms: Terms { exclusion_days: :always(30), partners: Map.of_pairs([("acme", contract)]) },
+    inquiries: [
+      Inquiry { lead: "A1", partner: "acme", prospect: "ann", received: day.start_of_day() },
+    ],
+  }
+
+  var ledger = Ledger.new()
+  _ = settle(edit ledger, books, day)
+  later = Date { year: 2026, month: 6, day: 30 }
+  books.rejections.push(Rejection { lead: "A1", on: Date { year: 2072, month: 1, day: 5 } })
+  books.extensions.push(Extension { lead: "A1", until: later, on: day })
+  for warning in warnings(ledger, books, later) {
+    match warning {
+      :dated_ahead(_, _, _, _) => Console.print("{warning}")
+      :too_late(lead, deadline) => Console.print("{lead} ended {deadline}")
+    }
+  }
+}
+END
+stet run src/main.stet > printed
+grep -qxF 'rejections.csv: 1 dated after this settlement, the latest 2072-01-05 (lead A1)' printed
+grep -qx 'A1 ended 2026-02-19' printed
+
 # Only `settle` holds a statement to the books, so a caller can't record one that it previewed.
 cat > src/main.stet <<'END'
 import time { Date }
