@@ -262,6 +262,11 @@ Of an account, for any ledger and `from` (src/account.stet):
 For both refunds and accounts, finding the partner in the settlements is only tested. So it isn't
 proved that a partner is never wrongly refused as unknown.
 
+Of the library's `warnings`, for any ledger, books and day (src/warnings.stet):
+- A file gets a warning of rows dated ahead just if it has such a row.
+- A lead gets a warning that its extension is too late just in the case described above, and the
+  deadline that it gives is the ledger's.
+
 Of any ledger (src/ledger.stet):
 - Each partner's adjustments add up to its payments that stand, the statements are in order of date,
   and none changes a payment that's past dispute. These are checked whenever a statement is
@@ -274,7 +279,7 @@ Of the command (src/main.stet and src/folder.stet):
 ## Where the proofs stop
 
 - The library's proofs start from a `Books` and a `Ledger`, and end at a `Ledger` and a `Statement`,
-  `Payout` or `Account`. They don't cover files, the clock or the reports.
+  `Payout`, `Account` or list of warnings. They don't cover files, the clock or the reports.
 - They're about one settlement, under the books that it's given. A ledger that's read back isn't
   held to the caps or the exclusion period until it's next settled.
 - They cover the calls that return, so they don't rule out a panic or running out of memory. They
@@ -297,11 +302,14 @@ Of the command (src/main.stet and src/folder.stet):
   contradicts what came before it is refused.
 - Reading the books, saving, the reports and the rest of the command. That includes its passing the
   clock's date to `settle`, two runs at once, kills, power cuts and a failing disk.
+- The count, date and lead in a warning of rows dated ahead, the order of warnings, that none is
+  repeated, and that they're the same before and after `settle`. So is the command's printing them,
+  with no change to its statement, ledger or exit code.
 - That a command which exits 1 or 2 has recorded nothing. Each one that records is run with its calls
   failing in turn.
 
-src/model.tests runs generated histories against a slow model, which has to agree on every standing
-and statement, and holds the ledger itself to the spec's three rules. In those histories
+src/model.tests runs generated histories against a slow model, which has to agree on every standing,
+statement and warning, and holds the ledger itself to the spec's three rules. In those histories
 (src/histories.tests), inquiries come a microsecond from the ends of days, months and periods, keys
 are spelled in many ways, all of the terms change, anything may be late or dated ahead, and reviews
 and extensions are withdrawn.

@@ -34,8 +34,45 @@ Warning is Shown {
 // Returns what to show beside the statement for `day`. The ledger may be from before that
 // settlement or after it.
 pub fn warnings(ledger: Ledger, books: Books, day: Date) -> List<Warning> {
-  Sheet.all.filter_map(sheet => dated_ahead(sheet, rows_of(books, sheet), day))
+  // No row waits without a word, and there's no false alarm.
+  claim every sheet: Sheet {
+    has_row_after(books, sheet, day)
+      == any warning in result { warning is :dated_ahead(named, _, _, _) and named == sheet }
+  }
+
+  // Likewise for an extension that can no longer count.
+  claim every id: LeadId {
+    every deadline: Date {
+      result.has(:too_late(id, deadline))
+        == is_too_late(ledger, books.extensions, id, deadline, day)
+    }
+  }
+
+  Sheet.all.filter_map(sheet => dated_ahead(books, sheet, day))
     + too_late(ledger, books.extensions, day)
+}
+
+spec fn has_row_after(books: Books, sheet: Sheet, day: Date) -> Bool {
+  match sheet {
+    :inquiries => any inquiry in books.inquiries { time.date(inquiry.received) > day }
+    :rejections => any rejection in books.rejections { rejection.on > day }
+    :merges => any merge in books.merges { merge.on > day }
+    :extensions => any extension in books.extensions { extension.on > day }
+  }
+}
+
+spec fn is_too_late(
+  ledger: Ledger,
+  extensions: [Extension],
+  id: LeadId,
+  deadline: Date,
+  day: Date,
+) -> Bool {
+  ledger.entries.get(id)?.standing.payment?.deadline == deadline
+    and deadline < day
+    and any extension in extensions {
+      extension.lead == id and extension.on <= day and extension.until >= day
+    }
 }
 
 data Row { lead: Str, day: Date }
@@ -49,15 +86,33 @@ fn rows_of(books: Books, sheet: Sheet) -> List<Row> {
   }
 }
 
-fn dated_ahead(sheet: Sheet, rows: [Row], day: Date) -> Warning? {
+fn dated_ahead(books: Books, sheet: Sheet, day: Date) -> Warning? {
+  claim (result is not none) == has_row_after(books, sheet, day)
+  claim if result is some(warning) { warning is :dated_ahead(named, _, _, _) and named == sheet }
+
+  rows = rows_of(books, sheet)
   latest = try rows.max_by(row => row.day)
   if latest.day <= day { return none }
   :dated_ahead(sheet, rows.count(row => row.day > day), latest.day, latest.lead)
 }
 
 fn too_late(ledger: Ledger, extensions: [Extension], day: Date) -> List<Warning> {
+  claim every warning in result { warning is :too_late(_, _) }
+  claim every id: LeadId {
+    every deadline: Date {
+      result.has(:too_late(id, deadline)) == is_too_late(ledger, extensions, id, deadline, day)
+    }
+  }
+
   var deadlines = Map<LeadId, Date>()
-  for extension in extensions {
+  for done, extension in extensions {
+    invariant every id: LeadId {
+      every deadline: Date {
+        (deadlines.get(id) == deadline)
+          == is_too_late(ledger, extensions[..done], id, deadline, day)
+      }
+    }
+
     if extension.on <= day <= extension.until
         and ledger.payment_for(extension.lead) is some(payment)
         and payment.is_past_dispute(day) {
