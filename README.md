@@ -45,7 +45,7 @@ books that have never been settled. It refuses if there's a ledger.json already,
 | rejections.csv | `lead,on` |
 | merges.csv | `lead,same_as,on`, naming two leads from one prospect |
 | extensions.csv | `lead,until,on`, giving more time to dispute a lead. It's the only one of the books that may be left out |
-| ledger.json | Every statement, payout and refund so far. `start` creates it, and `settle`, `payout` and `refund` add to it. Without it, those and `account` refuse, and `preview` shows a first settlement. If it's lost, restore it, since a new one would pay every lead afresh |
+| ledger.json | Every statement, payout and refund so far. `start` creates it, and `settle`, `payout` and `refund` add to it. Without it, those and `account` refuse, and `preview` shows a first settlement. If it's lost, [restore it and check it](#copying-and-restoring-the-ledger), since a new one would pay every lead afresh |
 
 A CSV file's extra columns are ignored, but **no column's name may contain a date** written like
 2027-01-05. Such a file is refused with exit 2, since that's how a row looks when it's been appended to
@@ -121,8 +121,10 @@ the change too, and holdbacks go by the new deadline.
 ## A month's routine
 
 1. Bring the books up to date, check them with `preview FOLDER`, and run `settle FOLDER`.
-2. Check `payout FOLDER --dry-run`, run `payout FOLDER`, and send each partner what's under Payout.
-3. If a partner repays us or a transfer bounces, run `refund FOLDER PARTNER AMOUNT`.
+   Read its warnings, and take a copy of ledger.json.
+2. Check `payout FOLDER --dry-run`, run `payout FOLDER`, and take a copy of ledger.json. Then send
+   each partner what's under Payout.
+3. If a partner repays us or a transfer bounces, run `refund FOLDER PARTNER AMOUNT`, and take a copy.
 4. Send each partner its `account FOLDER PARTNER --from DATE`. Settlements, payouts and the history
    name other partners, so keep those to yourself.
 
@@ -168,6 +170,29 @@ it, since a second one is recorded as another. If it isn't there, run the comman
 **Settlements that were saved before there were payouts count as paid by hand,** in full, even if
 they were negative. Later ones in the same ledger don't. Once one of those, a payout or a refund is
 saved, earlier versions of this program refuse the ledger.
+
+## Copying and restoring the ledger
+
+**Copy ledger.json to another disk after every `settle`, `payout` and `refund`,** even one that exits
+3, and before you send a payout's money. Keep what each one printed, too.
+
+The program can't tell that a restored ledger is out of date, and `payout` would send again whatever
+it's missing. So **send nothing until you've compared its `history` with what was really sent and
+repaid,** by the bank's records, and with the statements that you kept. If anything is missing:
+
+1. Repeat the missing commands in their order, to record them: `settle FOLDER --on DATE` with each
+   settlement's own date, `payout FOLDER`, and `refund`. **Don't send these payouts,** since that money
+   has already gone. If a settlement is refused because a deadline has passed since, settle today in
+   place of it and the later ones. Those payments are now final, so it can't take them back or extend
+   them again. If a refund is refused, leave it to the next step.
+2. The figures may have come out differently, as when the books have changed. So run `payout FOLDER
+   --dry-run`, and compare each partner's Paid with all that it was really sent, even by hand, less
+   what came back.
+   - If Paid is higher, record the difference with `refund`. The next payout sends it, if it's owed.
+   - If Paid is lower, the ledger can't record the difference. Keep it back from what you send that
+     partner in the next payouts, until it's used up. Until then, the partner's account shows too
+     high a balance.
+3. Take a new copy, and go on with the routine.
 
 ## The library
 

@@ -1325,3 +1325,37 @@ test "a lead's id can't add a line to a warning" with scenarios {
     ])
   })
 }
+
+// This and the next follow README.md's steps for a ledger that's out of date.
+test "a restored ledger is caught up by repeating what it lacks" with scenarios {
+  with_earnings(() => {
+    backup = read_file("books/ledger.json") else panic("it has settled")
+    pay_out_twice()
+    expect_prints("refund books acme 50", acme_refund)
+    lost = saved_ledger()
+
+    write_file("books/ledger.json", backup)
+    expect_prints("history books", first_settlement)
+    pay_out_twice()
+    expect_prints("refund books acme 50", acme_refund)
+    expect saved_ledger() == lost
+  })
+}
+
+test "if a repeated payout records more than was sent, a refund evens it out" with scenarios {
+  with_two_leads(() => {
+    backup = read_file("books/ledger.json") else panic("it was started")
+    expect_prints("settle books --on 2026-02-01", both_paid)
+    expect run_command("payout books").stdout.contains("acme      80.00  0.00  0.00   80.00")
+
+    write_file("books/ledger.json", backup)
+    write_file("books/inquiries.csv", "{two_inquiries}A3,acme,cy,2026-01-20T09:00:00Z\n")
+    for command in ["settle books --on 2026-02-01", "payout books"] {
+      expect run_command(command).exit_code == 0
+    }
+
+    expect run_command("payout books --dry-run").stdout.contains("acme     120.00  120.00")
+    expect run_command("refund books acme 40").exit_code == 0
+    expect run_command("payout books").stdout.contains("acme     120.00  80.00  0.00   40.00")
+  })
+}
