@@ -125,8 +125,17 @@ the change too, and holdbacks go by the new deadline.
 2. Check `payout FOLDER --dry-run`, run `payout FOLDER`, and take a copy of ledger.json. Then send
    each partner what's under Payout.
 3. If a partner repays us or a transfer bounces, run `refund FOLDER PARTNER AMOUNT`, and take a copy.
-4. Send each partner its `account FOLDER PARTNER --from DATE`. Settlements, payouts and the history
-   name other partners, so keep those to yourself.
+4. Send each partner its `account FOLDER PARTNER --from DATE`, where **DATE is that of the last line on
+   its previous account,** and not the day after. Leave out `--from` the first time, or if the previous
+   account listed no more than a balance. Settlements, payouts and the history name other partners, so
+   keep those to yourself.
+
+That `--from` leaves nothing out. Payouts and refunds take the last settlement's date, so one that's
+recorded after you've sent an account can still have that account's last date. Say that you settle, pay
+out and send an account on December 1, and then record a bounce. `--from` December 1 lists the refund,
+while December 2 would hide it in the balance brought forward. **The partner sees that date's earlier
+lines twice:** all of the previous account's lines of December 1, both leads and transfers, are listed
+again. They count only once, since the balance brought forward is from before them.
 
 The example above has been settled up to February 1, so it can carry on from step 2:
 
@@ -341,4 +350,5 @@ and extensions are withdrawn.
 
 src/payout_model.tests adds payouts and refunds to such histories, some of which begin with
 settlements that were paid by hand. Every figure and every account has to agree with books that it
-keeps itself, and no printed account may name another partner or its leads.
+keeps itself, and no printed account may name another partner or its leads. Accounts that are sent at
+any moments, with the routine's `--from`, have to leave nothing out and repeat just one date's lines.

@@ -39,6 +39,16 @@ test "a balance is brought forward even if no line is earlier, or none is later"
   expect lines_of(ledger, "acme", date("2026-02-02")) == ["2026-02-02 40.00 brought forward"]
 }
 
+test "a late bounce is listed from the last account's own date, and not from the day after" {
+  var ledger = settled_on("2026-02-01")
+  _ = pay_out(edit ledger, sample_books().terms)
+  sent = lines_of(ledger, "acme")
+  _ = refund(edit ledger, "acme", 40)
+  expect lines_of(ledger, "acme", date("2026-02-01"))
+    == ["2026-02-01 0.00 brought forward"] + sent + ["2026-02-01 +40.00 40.00 refund"]
+  expect lines_of(ledger, "acme", date("2026-02-02")) == ["2026-02-02 40.00 brought forward"]
+}
+
 test "a partner with no leads has an empty account, and one in no settlement has none" {
   ledger = settled_on("2026-01-07")
   expect report_account(account(ledger, "bolt"))

@@ -2,7 +2,7 @@
 // books that are kept as by hand. Each is also held to rules 9 to 11 of NOTES.md.
 import random { Rng }
 import time { Date }
-import ./account { account }
+import ./account { Line, account }
 import ./caps { CapTooLow }
 import ./histories { History, days_after }
 import ./lead { LeadId, Payment }
@@ -20,6 +20,7 @@ data Page {
   payments: Map<LeadId, Payment?> = Map(),
   lines: List<(Date, Text, Int)> = [],  // Each has its day, its lead if any, and its amount.
   paid_for_good: Int = 0,               // The most that Paid came to under a holdback of 100.
+  told: List<Line> = [],                // What its accounts have listed, without repeats.
 }
 
 data Office {
@@ -120,6 +121,17 @@ fn Office.expect_account(self, partner: PartnerId, from: Date?) {
   }
 }
 
+// Sends an account as README.md's routine says to.
+fn Office.send_account(edit self, partner: PartnerId) {
+  edit told = @pages[partner].told
+  from = told.last()?.day
+  listed = account(@ledger, partner, from).lines.filter(line => line.item is not :brought_forward)
+  repeated = told.filter(line => line.day == from)
+  expect listed.starts_with(repeated)
+  told.extend(listed[repeated.size..])
+  expect told == account(@ledger, partner).lines
+}
+
 fn expect_history_pays_out(seed: Int) {
   var rng = random.new(seed), office = Office { history: History.new(edit rng) }
   for _ in 0..rng.below(4) {
@@ -134,13 +146,18 @@ fn expect_history_pays_out(seed: Int) {
     for _ in 0..rng.below(16) { office.history.advance(edit rng) }
     office.settle(is_paid_by_hand: false)
     for _ in 0..rng.below(4) {
+      if rng.chance(0.5) {
+        office.send_account(office.pages.keys()[rng.below(office.pages.size)])
+      }
+
       if rng.chance(0.7) { office.pay_out() } else { office.refund(edit rng) }
     }
   }
 
   expect decode_ledger(encode_ledger(office.ledger)) == office.ledger
   expect report_history(office.ledger) == office.printed.join("\n")
-  for partner, _ in office.pages {
+  for partner in office.pages.keys() {
+    office.send_account(partner)
     office.expect_account(partner, none)
     office.expect_account(partner, days_after(office.history.today, rng.between(-60, 2)))
   }
