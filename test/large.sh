@@ -39,7 +39,7 @@ awk -v count="$count" 'BEGIN {
 
 # Settles on a day, and checks the sum of the adjustments.
 expect_total() {
-  "$PROGRAM" settle books --on "$1" > out
+  "$PROGRAM" settle books --on "$1" > out 2> warnings || { cat warnings; exit 1; }
   total=$(awk '/^p[0-9]+ / { sum += $2 } END { printf "%d", sum }' out)
   [ "$total" = "$2" ] || { echo "$1: expected a total of $2, but got $total"; exit 1; }
 }
@@ -53,14 +53,21 @@ expect_payout() {
 
 capped=$((100 * 12 * 10 * 2))  # What the odd partners earn when each of their months is full.
 expect_total 2026-01-01 "$count"
+grep -q "^leads: rejections.csv: $((count / 2)) dated after .* 2026-01-10 (lead L0)$" warnings
 expect_payout "$count"
 expect_payout 0
 
-# Every lead is extended twice on January 5. That moves the first leads' deadlines, and no money.
+# Every lead is extended twice on January 5.
 awk -v count="$count" 'BEGIN {
   print "lead,until,on"
   for (i = 0; i < 2 * count; i++) printf "L%d,%d-01-01,2026-01-05\n", i / 2, 2150 - i % 2
 }' > books/extensions.csv
+
+# Settled only after the old deadline, they'd be too late for every payment.
+"$PROGRAM" preview books --on 2148-01-01 > out 2> warnings
+test "$(grep -c '^leads: extensions.csv: too late' warnings)" = $((count / 2))
+
+# In time, they move the first leads' deadlines, and no money.
 expect_total 2026-01-05 0
 test "$(grep -c 'deadline 2125-.*deadline 2150-01-01$' out)" = $((count / 2))
 
@@ -68,8 +75,9 @@ expect_total 2026-01-10 $((capped - count))
 expect_payout "$capped"  # What the even partners now owe doesn't come out of it.
 expect_total 2026-01-20 $((2 - capped))
 
-"$PROGRAM" preview books --on 2200-01-01 > out
+"$PROGRAM" preview books --on 2200-01-01 > out 2> warnings
 grep -qx 'No lead has changed.' out
+test ! -s warnings
 "$PROGRAM" history books > out
 test "$(grep -c '^Settlement of' out)" = 4
 test "$(grep -c '^Payout of' out)" = 2
