@@ -69,7 +69,8 @@ fn Command.can_record(self) -> Bool {
 
 fn today() -> Date { time.date(Clock.now()) }
 
-data Output { text: Text, warnings: List<Warning> = [] }
+// Work out the warnings first, so that the books are freed before a large report is written.
+data Output { warnings: List<Warning> = [], text: Text }
 
 // Returns what to print.
 fn run(command: Command) -> Output {
@@ -111,7 +112,7 @@ fn settle(folder: Path, on: Date?) -> Output {
       refuse_unknown_lead(id, books)
     }
 
-    output = Output { text: report(statement), warnings: warnings(ledger, books, statement.day) }
+    output = Output { warnings: warnings(ledger, books, statement.day), text: report(statement) }
   })
 
   output
@@ -124,7 +125,7 @@ fn preview(folder: Path, day: Date) -> Output {
     refuse_unknown_lead(id, books)
   }
 
-  Output { text: report(statement), warnings: warnings(ledger, books, day) }
+  Output { warnings: warnings(ledger, books, day), text: report(statement) }
 }
 
 data UnknownExtendedLead { lead: LeadId }
