@@ -109,7 +109,7 @@ extensions.csv, creating the file if need be, and run `settle`:
 The statement lists the old deadline under Was and the new one under Now. The partner's account shows
 the change too, and holdbacks go by the new deadline.
 - **Settle by the old deadline.** Once a payment is past dispute, it's final and may have been paid
-  out for good. A row then does nothing, whatever its `on`, but give a warning.
+  out for good. A row then does nothing, whatever its `on`, and is warned of through its `until`.
 - The latest `until` of a lead's rows counts, and only if it's later than the deadline. A row whose
   `on` is after the settlement's date waits for a later one.
 - A row does nothing while its lead is unpaid. When the lead is paid, it gets the later of its usual
@@ -174,7 +174,8 @@ transfer bounced, so its account shows that it's still owed, and the next payout
 
 **If a command exits 3 or is cut off, look in `history` before trying again.** If its payout is
 there, send what that shows, since a second `payout` shows 0.00. If its refund is there, don't repeat
-it, since a second one is recorded as another. If it isn't there, run the command again.
+it, since a second one is recorded as another. If it isn't there, run the command again. Don't take an
+earlier one for it: all those since the last settlement have the same date.
 
 **Settlements that were saved before there were payouts count as paid by hand,** in full, even if
 they were negative. Later ones in the same ledger don't. Once one of those, a payout or a refund is
@@ -337,8 +338,8 @@ Of the command (src/main.stet and src/folder.stet):
 - Reading the books, saving, the reports and the rest of the command. That includes its passing the
   clock's date to `settle`, two runs at once, kills, power cuts and a failing disk.
 - The count, date and lead in a warning of rows dated ahead, the order of warnings, that none is
-  repeated, and that they're the same before and after `settle`. So is the command's printing them,
-  with no change to its statement, ledger or exit code.
+  repeated, and that they're the same before and after `settle`.
+- That the command prints the warnings, with no change to its statement, ledger or exit code.
 - That a command which exits 1 or 2 has recorded nothing. Each one that records is run with its calls
   failing in turn.
 
