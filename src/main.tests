@@ -1,4 +1,4 @@
-// These tests run the real main on a simulated machine, with the files of example/ in books/.
+// These tests run the real main on a simulated machine, with a set of books in books/.
 import csv { Csv }
 import json
 import random { Rng }
@@ -13,22 +13,42 @@ import ./model { model_warnings }
 import ./samples { date }
 import ./saving { decode_ledger }
 
-const terms: [u8] = embed "../example/terms.json"
-const inquiries: [u8] = embed "../example/inquiries.csv"
-const rejections: [u8] = embed "../example/rejections.csv"
-const merges: [u8] = embed "../example/merges.csv"
+// The text of each file in a set of books.
+data BookFiles {
+  terms: Text,
+  inquiries: Text,
+  rejections: Text = "lead,on\n",
+  merges: Text = "lead,same_as,on\n",
+  extensions: Text? = none,
+}
+
+const example_terms: Str = embed "../example/terms.json"
+const example_inquiries: Str = embed "../example/inquiries.csv"
+const example_rejections: Str = embed "../example/rejections.csv"
+const example_merges: Str = embed "../example/merges.csv"
+
+const example_books = BookFiles {
+  terms: example_terms,
+  inquiries: example_inquiries,
+  rejections: example_rejections,
+  merges: example_merges,
+}
 
 fn set_clock(now: Moment) { move_clock(now - Clock.now()) }
 
-// The scene starts on the last day to dispute B2, if that's paid on February 1.
-fn with_books(scene: fn()) {
-  files = [
-    ("books/terms.json", terms),
-    ("books/inquiries.csv", inquiries),
-    ("books/rejections.csv", rejections),
-    ("books/merges.csv", merges),
-  ]
-  scenarios.run(main, autostart: false, files: files, () => {
+fn write_books(books: BookFiles) {
+  write_file("books/terms.json", books.terms)
+  write_file("books/inquiries.csv", books.inquiries)
+  write_file("books/rejections.csv", books.rejections)
+  write_file("books/merges.csv", books.merges)
+  if books.extensions is some(text) { write_file("books/extensions.csv", text) }
+}
+
+// The scene starts with no ledger, at noon on 2026-02-21. That's the last day to dispute the
+// example's B2, if it's paid on February 1.
+fn with_books(books: BookFiles, scene: fn()) {
+  scenarios.run(main, autostart: false, () => {
+    write_books(books)
     set_clock(date("2026-02-21").start_of_day() + 12h)
     scene()
   })
@@ -40,6 +60,10 @@ fn refusal(exit_code: u8, message: Str) -> CommandResult {
 
 fn warned(stdout: Str, warnings: [Text]) -> CommandResult {
   CommandResult { stdout, stderr: warnings.map(warning => "leads: {warning}\n").join("") }
+}
+
+fn expect_prints(command: Str, stdout: Str, warnings: [Text] = []) {
+  expect run_command(command) == warned(stdout, warnings)
 }
 
 const first_report = """
@@ -58,16 +82,14 @@ const first_report = """
 
   """
 
-const a3_merge_waits = "merges.csv: 1 dated after this settlement, the latest 2026-02-12 (lead A3)"
-
 const first_warnings: [Text] = [
   "rejections.csv: 2 dated after this settlement, the latest 2026-03-25 (lead A2)",
-  a3_merge_waits,
+  "merges.csv: 1 dated after this settlement, the latest 2026-02-12 (lead A3)",
 ]
 
 test "a preview prints the statement, and saves nothing" with scenarios {
-  with_books(() => {
-    expect run_command("preview books --on 2026-02-01") == warned(first_report, first_warnings)
+  with_books(example_books, () => {
+    expect_prints("preview books --on 2026-02-01", first_report, first_warnings)
     expect run_command("preview books").stdout
       .starts_with("Settlement of {time.date(Clock.now())}\n")
     expect read_file("books/ledger.json") is none
@@ -76,7 +98,7 @@ test "a preview prints the statement, and saves nothing" with scenarios {
 
 // Previews the books with one file replaced.
 fn expect_refused(file: Str, contents: Str, expected: CommandResult) {
-  with_books(() => {
+  with_books(example_books, () => {
     write_file("books/{file}", contents)
     expect run_command("preview books --on 2026-02-01") == expected
   })
@@ -96,7 +118,7 @@ test "a file that can't be understood is reported, with the place" with scenario
 }
 
 test "a misspelled cap is refused, and not taken for no cap" with scenarios {
-  misspelled = terms.utf8_lossy().replace(`"caps"`, `"cap"`)
+  misspelled = example_books.terms.replace(`"caps"`, `"cap"`)
   reason = `"partners.*": line 11: cap isn't allowed here. Did you mean caps?`
   expect_refused("terms.json", misspelled, refusal(2, "terms.json: {reason}"))
 }
@@ -116,26 +138,26 @@ test "books that can't be settled are refused" with scenarios {
 }
 
 test "a missing file is reported" with scenarios {
-  with_books(() => {
+  with_books(example_books, () => {
     expect run_command("preview other") == refusal(2, `"other/terms.json": no such file or folder`)
   })
 }
 
-const started = CommandResult { stdout: "Started an empty ledger.\n" }
+const started = "Started an empty ledger.\n"
 const already_started = refusal(1, "there's already a ledger.json, so it was left as it is")
 
 test "start saves an empty ledger, and doesn't read the books" with scenarios {
-  with_books(() => {
+  with_books(example_books, () => {
     write_file("books/terms.json", "damaged")
-    expect run_command("start books") == started
+    expect_prints("start books", started)
     expect read_file("books/ledger.json") == `{"statements":[]}` + "\n"
-    expect run_command("history books") == CommandResult {}
+    expect_prints("history books", "")
   })
 }
 
 test "start leaves any ledger as it is, even on a full disk" with scenarios {
   (saved, fault) = (each(`{"statements": []}`, "", "damaged"), each(DiskFault.ok, DiskFault.full))
-  with_books(() => {
+  with_books(example_books, () => {
     write_file("books/ledger.json", saved)
     set_disk_fault(fault, optional: true)
     expect run_command("start books") == already_started
@@ -144,7 +166,7 @@ test "start leaves any ledger as it is, even on a full disk" with scenarios {
 }
 
 test "start says so if it can't save" with scenarios {
-  with_books(() => {
+  with_books(example_books, () => {
     expect run_command("start other") == refusal(2, `"other/ledger.json": no such file or folder`)
     set_disk_fault(:full)
     expect run_command("start books") == refusal(2, `"books/ledger.json": the disk is full`)
@@ -154,39 +176,38 @@ test "start says so if it can't save" with scenarios {
 
 test "start takes turns with other runs" with scenarios {
   second = each("start books", "settle books --on 2026-02-01", "preview books --on 2026-02-01")
-  with_books(() => check_concurrent("start books", second))
+  with_books(example_books, () => check_concurrent("start books", second))
 }
 
 test "whatever fails, a new ledger is saved whole or not at all" with scenarios {
-  with_books(() => check_all_or_nothing("start books", reads: ["history books"]))
+  with_books(example_books, () => check_all_or_nothing("start books", reads: ["history books"]))
 }
 
 // Like `with_books`, with an empty ledger too.
-fn with_ledger(scene: fn()) {
-  with_books(() => {
-    expect run_command("start books") == started
+fn with_ledger(books: BookFiles, scene: fn()) {
+  with_books(books, () => {
+    expect_prints("start books", started)
     scene()
   })
 }
 
 fn settle_january() {
-  expect run_command("settle books --on 2026-02-01") == warned(first_report, first_warnings)
+  expect_prints("settle books --on 2026-02-01", first_report, first_warnings)
 }
 
 test "each settlement builds on the last, and the history repeats them" with scenarios {
-  with_ledger(() => {
+  with_ledger(example_books, () => {
     settle_january()
     preview = run_command("preview books --on 2026-02-15")
     expect preview.stdout.ends_with("acme         -80.00\nbolt          -2.50\n")
     expect run_command("settle books --on 2026-02-15") == preview
     expect run_command("settle books --on 2026-02-15").stdout.contains("No lead has changed.")
-    expect run_command("history books")
-      == CommandResult { stdout: "{first_report}\n{preview.stdout}" }
+    expect_prints("history books", "{first_report}\n{preview.stdout}")
   })
 }
 
 test "a refused settlement leaves the ledger as it was" with scenarios {
-  with_ledger(() => {
+  with_ledger(example_books, () => {
     settle_january()
     saved = read_file("books/ledger.json")
     expect run_command("settle books --on 2026-01-31")
@@ -194,7 +215,7 @@ test "a refused settlement leaves the ledger as it was" with scenarios {
     expect run_command("settle books --on 2962-02-15")
       == refusal(1, "2962-02-15 is in the future, so it can only be previewed")
     move_clock(24h)
-    write_file("books/terms.json", terms.replace(`"2026-01": 1`, `"2026-01": 0`))
+    write_file("books/terms.json", example_books.terms.replace(`"2026-01": 1`, `"2026-01": 0`))
     expect run_command("settle books --on 2026-02-22")
       == refusal(1, "partner bolt has more payments past dispute in 2026-01 than its cap allows")
     expect read_file("books/ledger.json") == saved
@@ -203,7 +224,7 @@ test "a refused settlement leaves the ledger as it was" with scenarios {
 
 // A day too many would end some disputes early.
 test "a settlement is dated today unless it's told otherwise, and never tomorrow" with scenarios {
-  with_ledger(() => {
+  with_ledger(example_books, () => {
     today = time.date(Clock.now())
     tomorrow = time.date(Clock.now() + 24h)
     expect run_command("settle books --on {tomorrow}")
@@ -214,7 +235,7 @@ test "a settlement is dated today unless it's told otherwise, and never tomorrow
 }
 
 test "an earlier date can't take back a payment whose deadline has passed" with scenarios {
-  with_ledger(() => {
+  with_ledger(example_books, () => {
     settle_january()
     saved = read_file("books/ledger.json")
     set_clock(date("2026-03-19").start_of_day() + 1s)
@@ -227,7 +248,7 @@ test "an earlier date can't take back a payment whose deadline has passed" with 
 }
 
 test "a run that's held up past midnight goes by the new day" with scenarios {
-  with_ledger(() => {
+  with_ledger(example_books, () => {
     settle_january()
     set_clock(date("2026-03-19").start_of_day() - 1s)
     set_disk_fault(:slow(2s))
@@ -246,12 +267,14 @@ fn csv_text<T: Csv>(rows: [T]) -> Text {
   sheet.take_text()
 }
 
-fn write_books(books: Books) {
-  write_file("books/terms.json", json.encode(books.terms))
-  write_file("books/inquiries.csv", csv_text(books.inquiries))
-  write_file("books/rejections.csv", csv_text(books.rejections))
-  write_file("books/merges.csv", csv_text(books.merges))
-  write_file("books/extensions.csv", csv_text(books.extensions))
+fn files_of(books: Books) -> BookFiles {
+  BookFiles {
+    terms: json.encode(books.terms),
+    inquiries: csv_text(books.inquiries),
+    rejections: csv_text(books.rejections),
+    merges: csv_text(books.merges),
+    extensions: csv_text(books.extensions),
+  }
 }
 
 fn saved_ledger() -> Ledger {
@@ -277,7 +300,7 @@ fn expect_settles_in_time(edit history: History, edit rng: Rng) {
     return history.raise_caps()
   }
 
-  write_books(history.books)
+  write_books(files_of(history.books))
   set_clock(today.start_of_day() + 1m * rng.between(1, 24 * 60 - 1))
   printed = warned(report(statement), model_warnings(wanted, history.books, day))
   expect run_command("preview books --on {day}") == printed
@@ -291,7 +314,7 @@ fn expect_settles_in_time(edit history: History, edit rng: Rng) {
 }
 
 test "any date is settled, unless it changes what's now past dispute" (seed: Int) with scenarios {
-  with_ledger(() => {
+  with_ledger(example_books, () => {
     var rng = random.new(seed), history = History.new(edit rng)
     for _ in 0..12 {
       for _ in 0..rng.below(16) { history.advance(edit rng) }
@@ -301,7 +324,7 @@ test "any date is settled, unless it changes what's now past dispute" (seed: Int
 }
 
 test "a missing ledger is never taken for an empty one" with scenarios {
-  with_ledger(() => {
+  with_ledger(example_books, () => {
     settle_january()
     remove_file("books/ledger.json")
     expect run_command("settle books") == refusal(
@@ -333,6 +356,7 @@ fn expect_keeps_ledger(command: Str) {
 test "only start creates a ledger, and nothing replaces one" (actions: [Action; 16])
     with scenarios {
   with_books(
+    example_books,
     () => for action in actions {
       match action {
         :start | :settle | :preview | :history => expect_keeps_ledger(action.name)
@@ -340,13 +364,13 @@ test "only start creates a ledger, and nothing replaces one" (actions: [Action; 
         :damage_ledger => write_file("books/ledger.json", "damaged")
         :wait_a_week => move_clock(24h * 7)
       }
-    }
+    },
   )
 }
 
 test "a ledger that can't be read is never taken for an empty one" with scenarios {
   command = each("settle", "preview", "history")
-  with_books(() => {
+  with_books(example_books, () => {
     write_file("books/ledger.json/inside", "")
     result = run_command("{command} books")
     expect result.exit_code == 2 and result.stdout == "" and result.stderr.contains("ledger.json")
@@ -355,7 +379,7 @@ test "a ledger that can't be read is never taken for an empty one" with scenario
 
 test "a damaged ledger is never taken for an empty one" with scenarios {
   command = each("settle", "preview", "history")
-  with_books(() => {
+  with_books(example_books, () => {
     write_file("books/ledger.json", "")
     result = run_command("{command} books")
     expect result.exit_code == 2 and result.stderr.starts_with("leads: ledger.json: ")
@@ -364,18 +388,18 @@ test "a damaged ledger is never taken for an empty one" with scenarios {
 }
 
 test "a folder that's missing has no history" with scenarios {
-  with_books(() => {
+  with_books(example_books, () => {
     expect run_command("history other") == refusal(2, `"other/ledger.json": no such file or folder`)
   })
 }
 
 test "a settlement whose output is lost is still in the history" with scenarios {
-  with_ledger(() => {
+  with_ledger(example_books, () => {
     process = start_command("settle books --on 2026-02-01")
     process.close_output()
     expect process.wait_for_exit(1m) == 3
     expect process.stderr().ends_with(warned("", first_warnings).stderr)
-    expect run_command("history books") == CommandResult { stdout: first_report }
+    expect_prints("history books", first_report)
   })
 }
 
@@ -385,29 +409,31 @@ test "two runs at once act as if one ran after the other" with scenarios {
     "settle books --on 2026-02-15",
     "preview books --on 2026-02-15",
   )
-  with_ledger(() => check_concurrent("settle books --on 2026-02-01", second))
+  with_ledger(example_books, () => check_concurrent("settle books --on 2026-02-01", second))
 }
 
 test "whatever fails, a settlement is saved whole or not at all" with scenarios {
-  with_ledger(() => {
+  with_ledger(example_books, () => {
     settle_january()
     check_all_or_nothing("settle books --on 2026-02-15", reads: ["history books"])
   })
 }
 
-// Replaces the example's books with these, in which there are no caps and no merges.
-fn write_plain_books(exclusion_days: Str, inquiry_rows: [Str], rejection_rows: Str = "") {
-  write_file(
-    "books/terms.json",
-    `{"exclusion_days": `
-      + exclusion_days
-      + `, "partners": {`
-      + `"acme": {"dispute_days": 45, "prices": {"2026-01-01": 40}}, `
-      + `"bolt": {"dispute_days": 20, "prices": {"2026-01-01": 25}}}}`,
-  )
-  write_file("books/inquiries.csv", "lead,partner,prospect,received\n{inquiry_rows.join("\n")}\n")
-  write_file("books/rejections.csv", "lead,on\n{rejection_rows}")
-  write_file("books/merges.csv", "lead,same_as,on\n")
+fn plain_terms(exclusion_days: Str, acme_dispute_days: Int) -> Text {
+  """
+    \{"exclusion_days": {exclusion_days}, "partners": \{
+      "acme": \{"dispute_days": {acme_dispute_days}, "prices": \{"2026-01-01": 40}},
+      "bolt": \{"dispute_days": 20, "prices": \{"2026-01-01": 25}}
+    }}
+    """
+}
+
+fn plain_books(exclusion_days: Str, inquiry_rows: [Str], rejection_rows: Str = "") -> BookFiles {
+  BookFiles {
+    terms: plain_terms(exclusion_days, acme_dispute_days: 45),
+    inquiries: "lead,partner,prospect,received\n{inquiry_rows.join("\n")}\n",
+    rejections: "lead,on\n{rejection_rows}",
+  }
 }
 
 const spelled_inquiries: [Str] = [
@@ -438,10 +464,8 @@ test "a capital in an address, or a space around any key, makes no new prospect"
     bolt         +25.00
 
     """
-  with_ledger(() => {
-    write_plain_books("30", spelled_inquiries)
-    expect run_command("settle books --on 2026-02-01") == CommandResult { stdout: expected }
-  })
+  books = plain_books("30", spelled_inquiries)
+  with_ledger(books, () => expect_prints("settle books --on 2026-02-01", expected))
 }
 
 // As an earlier version saved it, when each spelling of Ann's address was paid.
@@ -467,11 +491,11 @@ test "spellings that were paid separately are resettled as after a merge" with s
     bolt         -50.00
 
     """
-  with_books(() => {
-    write_plain_books("30", spelled_inquiries[..3])
+  books = plain_books("30", spelled_inquiries[..3])
+  with_books(books, () => {
     write_file("books/ledger.json", ledger_of_three_spellings)
     expect run_command("start books") == already_started
-    expect run_command("preview books --on 2026-02-15") == CommandResult { stdout: expected }
+    expect_prints("preview books --on 2026-02-15", expected)
 
     // Once bolt's payments are past dispute, it's acme's that goes, and after that none.
     expect run_command("preview books --on 2026-02-22").stdout
@@ -505,10 +529,8 @@ test "a shorter exclusion period doesn't cut short one that had begun" with scen
     bolt         +25.00
 
     """
-  with_books(() => {
-    write_plain_books(`{"2026-01-01": 30, "2026-02-01": 7}`, inquiries_around_a_change)
-    expect run_command("preview books --on 2026-03-01") == CommandResult { stdout: expected }
-  })
+  books = plain_books(`{"2026-01-01": 30, "2026-02-01": 7}`, inquiries_around_a_change)
+  with_books(books, () => expect_prints("preview books --on 2026-03-01", expected))
 }
 
 test "a longer exclusion period doesn't lengthen one that had begun" with scenarios {
@@ -536,40 +558,44 @@ test "a longer exclusion period doesn't lengthen one that had begun" with scenar
     bolt         +50.00
 
     """
-  with_books(() => {
-    write_plain_books(`{"2026-02-01": 30, "2026-01-01": 7}`, rows, "A1,2026-02-25\n")
-    expect run_command("preview books --on 2026-03-01") == CommandResult { stdout: expected }
-  })
+  books = plain_books(`{"2026-02-01": 30, "2026-01-01": 7}`, rows, "A1,2026-02-25\n")
+  with_books(books, () => expect_prints("preview books --on 2026-03-01", expected))
 }
 
 test "an inquiry from before the exclusion schedule is refused, once it has come" with scenarios {
   rejection_rows = each("", "A1,2026-01-20\n")
-  with_books(() => {
-    write_plain_books(`{"2026-01-21": 30}`, inquiries_around_a_change, rejection_rows)
+  books = plain_books(`{"2026-01-21": 30}`, inquiries_around_a_change, rejection_rows)
+  with_books(books, () => {
     expect run_command("preview books --on 2026-03-01")
       == refusal(1, "lead A1 came before exclusion_days had a length")
     expect run_command("preview books --on 2026-01-19").exit_code == 0
   })
 }
 
-const payout_inquiries = """
-  lead,partner,prospect,received
-  A1,acme,ann@example.com,2026-01-05T09:00:00Z
-  B1,bolt,ann@example.com,2026-01-08T09:00:00Z
-  A2,acme,cy@example.com,2026-01-12T09:00:00Z
-  B2,bolt,bob@example.com,2026-01-20T09:00:00Z
-  B3,bolt,bob@example.com,2026-01-22T09:00:00Z
-  C1,core,dee@example.com,2026-01-25T09:00:00Z
-  A3,acme,cyrus@example.com,2026-01-27T09:00:00Z
-  C2,core,eve@example.com,2026-02-10T09:00:00Z
+const holdback_books = BookFiles {
+  terms: `
+    {"exclusion_days": 30, "partners": {
+      "core": {"dispute_days": 21, "prices": {"2026-01-01": 30},
+               "holdback_percent": 50, "minimum_payout": 30},
+      "acme": {"dispute_days": 36500, "prices": {"2026-01-01": 40.04}, "holdback_percent": 10},
+      "bolt": {"dispute_days": 20, "prices": {"2026-01-01": 25}, "holdback_percent": 100}
+    }}
+    `,
+  inquiries: """
+    lead,partner,prospect,received
+    A1,acme,ann@example.com,2026-01-05T09:00:00Z
+    B1,bolt,ann@example.com,2026-01-08T09:00:00Z
+    A2,acme,cy@example.com,2026-01-12T09:00:00Z
+    B2,bolt,bob@example.com,2026-01-20T09:00:00Z
+    B3,bolt,bob@example.com,2026-01-22T09:00:00Z
+    C1,core,dee@example.com,2026-01-25T09:00:00Z
+    A3,acme,cyrus@example.com,2026-01-27T09:00:00Z
+    C2,core,eve@example.com,2026-02-10T09:00:00Z
 
-  """
-
-const payout_terms = `{"exclusion_days": 30, "partners": {`
-  + `"core": {"dispute_days": 21, "prices": {"2026-01-01": 30}, `
-  + `"holdback_percent": 50, "minimum_payout": 30}, `
-  + `"acme": {"dispute_days": 36500, "prices": {"2026-01-01": 40.04}, "holdback_percent": 10}, `
-  + `"bolt": {"dispute_days": 20, "prices": {"2026-01-01": 25}, "holdback_percent": 100}}}`
+    """,
+  rejections: "lead,on\nA1,2026-02-10\n",
+  merges: "lead,same_as,on\nA3,A2,2026-02-12\n",
+}
 
 const first_settlement = """
   Settlement of 2026-02-01
@@ -626,21 +652,14 @@ const second_payout = """
 
   """
 
-fn expect_prints(command: Str, stdout: Str, warnings: [Text] = []) {
-  expect run_command(command) == warned(stdout, warnings)
-}
-
 // The scene starts after the first settlement of books that have holdbacks.
 fn with_earnings(scene: fn()) {
-  with_ledger(() => {
+  with_ledger(holdback_books, () => {
     set_clock(date("2026-06-01").start_of_day())
-    write_file("books/terms.json", payout_terms)
-    write_file("books/inquiries.csv", payout_inquiries)
-    write_file("books/rejections.csv", "lead,on\nA1,2026-02-10\n")
     expect_prints("settle books --on 2026-02-01", first_settlement, [
       "inquiries.csv: 1 dated after this settlement, the latest 2026-02-10 (lead C2)",
       "rejections.csv: 1 dated after this settlement, the latest 2026-02-10 (lead A1)",
-      a3_merge_waits,
+      "merges.csv: 1 dated after this settlement, the latest 2026-02-12 (lead A3)",
     ])
     scene()
   })
@@ -656,7 +675,7 @@ fn pay_out_twice() {
 test "each payout builds on the last, and the history repeats them under any terms" with scenarios {
   with_earnings(() => {
     pay_out_twice()
-    write_file("books/terms.json", terms)
+    write_file("books/terms.json", example_books.terms)
     reports = [first_settlement, first_payout, second_settlement, second_payout]
     expect_prints("history books", reports.join("\n"))
   })
@@ -686,7 +705,7 @@ test "a payout is refused for a partner with settled leads and no contract" with
   command = each("payout books", "payout books --dry-run")
   with_earnings(() => {
     saved = read_file("books/ledger.json")
-    write_file("books/terms.json", terms)
+    write_file("books/terms.json", example_books.terms)
     expect run_command(command) == refusal(1, "partner core has settled leads, but no contract")
     expect read_file("books/ledger.json") == saved
   })
@@ -695,10 +714,10 @@ test "a payout is refused for a partner with settled leads and no contract" with
 test "there's nothing to pay or show without a ledger, or before a settlement" with scenarios {
   command =
     each("payout books", "payout books --dry-run", "refund books acme 1", "account books acme")
-  with_books(() => {
+  with_books(example_books, () => {
     result = run_command(command)
     expect result.exit_code == 2 and result.stdout == "" and result.stderr.contains("ledger.json")
-    expect run_command("start books") == started
+    expect_prints("start books", started)
     expect run_command(command) == refusal(1, "nothing has been settled yet")
     write_file("books/ledger.json", "damaged")
     expect run_command(command).exit_code == 2 and read_file("books/ledger.json") == "damaged"
@@ -861,7 +880,10 @@ test "settlements from before payouts were paid by hand, and later ones weren't"
     expect run_command("payout books").stdout.contains("acme      40.04  40.04   4.01    0.00")
     expect_prints("history books", "{first_settlement}\n{second_settlement}")
 
-    write_file("books/inquiries.csv", "{payout_inquiries}A4,acme,flo,2026-02-24T09:00:00Z\n")
+    write_file(
+      "books/inquiries.csv",
+      "{holdback_books.inquiries}A4,acme,flo,2026-02-24T09:00:00Z\n",
+    )
     expect run_command("settle books --on 2026-02-24").exit_code == 0
     expect run_command("payout books").stdout.contains("acme      80.08  40.04   8.01   32.03")
     expect_prints(
@@ -873,30 +895,34 @@ test "settlements from before payouts were paid by hand, and later ones weren't"
   })
 }
 
-const extension_terms = `{"exclusion_days": 30, "partners": {`
-  + `"acme": {"dispute_days": 30, "prices": {"2026-01-01": 40}, "holdback_percent": 100}, `
-  + `"bolt": {"dispute_days": 20, "prices": {"2026-01-01": 25}}, `
-  + `"core": {"dispute_days": 36500, "prices": {"2026-01-01": 30}}}}`
+const extended_books = BookFiles {
+  terms: `
+    {"exclusion_days": 30, "partners": {
+      "acme": {"dispute_days": 30, "prices": {"2026-01-01": 40}, "holdback_percent": 100},
+      "bolt": {"dispute_days": 20, "prices": {"2026-01-01": 25}},
+      "core": {"dispute_days": 36500, "prices": {"2026-01-01": 30}}
+    }}
+    `,
+  inquiries: """
+    lead,partner,prospect,received
+    A1,acme,ann@example.com,2026-01-05T09:00:00Z
+    B1,bolt,ann@example.com,2026-01-08T09:00:00Z
+    A2,acme,bob@example.com,2026-01-12T09:00:00Z
+    A3,acme,cy@example.com,2026-01-20T09:00:00Z
+    C1,core,dee@example.com,2026-01-25T09:00:00Z
 
-const extension_inquiries = """
-  lead,partner,prospect,received
-  A1,acme,ann@example.com,2026-01-05T09:00:00Z
-  B1,bolt,ann@example.com,2026-01-08T09:00:00Z
-  A2,acme,bob@example.com,2026-01-12T09:00:00Z
-  A3,acme,cy@example.com,2026-01-20T09:00:00Z
-  C1,core,dee@example.com,2026-01-25T09:00:00Z
+    """,
+  rejections: "lead,on\nA1,2026-04-10\n",
+  extensions: """
+    lead,until,on
+    A1,2026-04-15,2026-01-28
+    A2,2026-02-20,2026-01-28
+    B1,2026-06-30,2026-01-28
+    A3,2026-03-31,2026-02-10
+    A3,2026-03-20,2026-02-12
 
-  """
-
-const extensions = """
-  lead,until,on
-  A1,2026-04-15,2026-01-28
-  A2,2026-02-20,2026-01-28
-  B1,2026-06-30,2026-01-28
-  A3,2026-03-31,2026-02-10
-  A3,2026-03-20,2026-02-12
-
-  """
+    """,
+}
 
 const extended_when_paid = """
   Settlement of 2026-02-01
@@ -984,13 +1010,8 @@ fn write_extensions(rows: [Str]) {
 
 // The scene starts after the first settlement of books that have extensions.
 fn with_extensions(scene: fn()) {
-  with_ledger(() => {
+  with_ledger(extended_books, () => {
     set_clock(date("2026-06-01").start_of_day())
-    write_file("books/terms.json", extension_terms)
-    write_file("books/inquiries.csv", extension_inquiries)
-    write_file("books/rejections.csv", "lead,on\nA1,2026-04-10\n")
-    write_file("books/merges.csv", "lead,same_as,on\n")
-    write_file("books/extensions.csv", extensions)
     expect_prints("settle books --on 2026-02-01", extended_when_paid, [
       a1_rejection_waits,
       "extensions.csv: 2 dated after this settlement, the latest 2026-02-12 (lead A3)",
@@ -1045,7 +1066,7 @@ test "extensions that can't be read are never taken for none" with scenarios {
     ("extensions.csv", List<u8>()),
     ("extensions.csv", List.filled(1, u8(0xff))),
   )
-  with_ledger(() => {
+  with_ledger(example_books, () => {
     write_file("books/{name}", contents)
     result = run_command("{command} books")
     expect result.exit_code == 2 and result.stderr.contains("extensions.csv")
@@ -1069,7 +1090,7 @@ const recording_commands: [Str] = [
 
 // The scene starts where one of those commands has something to record.
 fn with_work_for(command: Str, scene: fn()) {
-  if command == "start books" { return with_books(scene) }
+  if command == "start books" { return with_books(example_books, scene) }
   with_earnings(() => {
     if command != "payout books" { expect_prints("payout books", first_payout) }
     scene()
@@ -1120,16 +1141,15 @@ test "a save that's known to have recorded nothing exits 2" with scenarios {
   })
 }
 
-const two_partners = `{"exclusion_days": 30, "partners": {`
-  + `"acme": {"dispute_days": 30, "prices": {"2026-01-01": 40}}, `
-  + `"bolt": {"dispute_days": 20, "prices": {"2026-01-01": 25}}}}`
+const two_lead_books = BookFiles {
+  terms: plain_terms("30", acme_dispute_days: 30),
+  inquiries: """
+    lead,partner,prospect,received
+    A1,acme,ann@example.com,2026-01-05T09:00:00Z
+    A2,acme,bob@example.com,2026-01-12T09:00:00Z
 
-const two_inquiries = """
-  lead,partner,prospect,received
-  A1,acme,ann@example.com,2026-01-05T09:00:00Z
-  A2,acme,bob@example.com,2026-01-12T09:00:00Z
-
-  """
+    """,
+}
 
 const both_paid = """
   Settlement of 2026-02-01
@@ -1146,12 +1166,8 @@ const both_paid = """
 
 // The scene starts with two of acme's leads, no reviews and an empty ledger.
 fn with_two_leads(scene: fn()) {
-  with_ledger(() => {
+  with_ledger(two_lead_books, () => {
     set_clock(date("2026-06-01").start_of_day())
-    write_file("books/terms.json", two_partners)
-    write_file("books/inquiries.csv", two_inquiries)
-    write_file("books/rejections.csv", "lead,on\n")
-    write_file("books/merges.csv", "lead,same_as,on\n")
     scene()
   })
 }
@@ -1166,7 +1182,7 @@ test "rows that are dated ahead wait, with a warning" with scenarios {
     ),
     (
       "inquiries.csv",
-      two_inquiries
+      two_lead_books.inquiries
         + "B2,bolt,cy@example.com,2026-02-01T20:00:00-08:00\n"
         + "B1,bolt,dee@example.com,2026-02-02T18:00:00Z\n",
       "2 dated after this settlement, the latest 2026-02-02 (lead B2)",
@@ -1184,8 +1200,7 @@ test "rows that are dated ahead wait, with a warning" with scenarios {
   )
   with_two_leads(() => {
     write_file("books/{file}", contents)
-    expect run_command("{command} books --on 2026-02-01")
-      == warned(both_paid, ["{file}: {warning}"])
+    expect_prints("{command} books --on 2026-02-01", both_paid, ["{file}: {warning}"])
   })
 }
 
@@ -1319,7 +1334,10 @@ test "an extension that's settled too late leaves the payment final, with a warn
 
 test "a lead's id can't add a line to a warning" with scenarios {
   with_two_leads(() => {
-    write_file("books/inquiries.csv", "{two_inquiries}\"B\n1\",bolt,cy,2026-02-02T00:00:00Z\n")
+    write_file(
+      "books/inquiries.csv",
+      "{two_lead_books.inquiries}\"B\n1\",bolt,cy,2026-02-02T00:00:00Z\n",
+    )
     expect_prints("preview books --on 2026-02-01", both_paid, [
       `inquiries.csv: 1 dated after this settlement, the latest 2026-02-02 (lead "B\x0a1")`,
     ])
@@ -1349,7 +1367,7 @@ test "if a repeated payout records more than was sent, a refund evens it out" wi
     expect run_command("payout books").stdout.contains("acme      80.00  0.00  0.00   80.00")
 
     write_file("books/ledger.json", backup)
-    write_file("books/inquiries.csv", "{two_inquiries}A3,acme,cy,2026-01-20T09:00:00Z\n")
+    write_file("books/inquiries.csv", "{two_lead_books.inquiries}A3,acme,cy,2026-01-20T09:00:00Z\n")
     for command in ["settle books --on 2026-02-01", "payout books"] {
       expect run_command(command).exit_code == 0
     }
