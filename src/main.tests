@@ -8,33 +8,26 @@ import server/scenarios {
 }
 import ./books { Books }
 import ./caps { CapTooLow }
+import ./command_tests/books/example { example_books, first_report, first_warnings, settle_january }
+import ./command_tests/books/extended { a1_rejection_waits, with_extensions }
+import ./command_tests/books/holdbacks {
+  acme_refund, first_payout, first_settlement, holdback_books, pay_out_twice, second_payout,
+  second_settlement, with_earnings,
+}
+import ./command_tests/books/plain { both_paid, plain_books, two_lead_books, with_two_leads }
 import ./histories { History, days_after }
 import ./model { model_warnings }
 import ./samples { date }
 import ./saving { decode_ledger }
 
 // The text of each file in a set of books.
-data BookFiles {
+pub data BookFiles {
   terms: Text,
   inquiries: Text,
   rejections: Text = "lead,on\n",
   merges: Text = "lead,same_as,on\n",
   extensions: Text? = none,
 }
-
-const example_terms: Str = embed "../example/terms.json"
-const example_inquiries: Str = embed "../example/inquiries.csv"
-const example_rejections: Str = embed "../example/rejections.csv"
-const example_merges: Str = embed "../example/merges.csv"
-
-const example_books = BookFiles {
-  terms: example_terms,
-  inquiries: example_inquiries,
-  rejections: example_rejections,
-  merges: example_merges,
-}
-
-fn set_clock(now: Moment) { move_clock(now - Clock.now()) }
 
 fn write_books(books: BookFiles) {
   write_file("books/terms.json", books.terms)
@@ -43,6 +36,12 @@ fn write_books(books: BookFiles) {
   write_file("books/merges.csv", books.merges)
   if books.extensions is some(text) { write_file("books/extensions.csv", text) }
 }
+
+fn write_extensions(rows: [Str]) {
+  write_file("books/extensions.csv", "lead,until,on\n{rows.join("\n")}\n")
+}
+
+pub fn set_clock(now: Moment) { move_clock(now - Clock.now()) }
 
 // The scene starts with no ledger, at noon on 2026-02-21. That's the last day to dispute the
 // example's B2, if it's paid on February 1.
@@ -54,6 +53,18 @@ fn with_books(books: BookFiles, scene: fn()) {
   })
 }
 
+const started = "Started an empty ledger.\n"
+
+// Like `with_books`, with an empty ledger too.
+pub fn with_ledger(books: BookFiles, scene: fn()) {
+  with_books(books, () => {
+    expect_prints("start books", started)
+    scene()
+  })
+}
+
+const already_started = refusal(1, "there's already a ledger.json, so it was left as it is")
+
 fn refusal(exit_code: u8, message: Str) -> CommandResult {
   CommandResult { exit_code, stderr: "leads: {message}\n" }
 }
@@ -62,30 +73,13 @@ fn warned(stdout: Str, warnings: [Text]) -> CommandResult {
   CommandResult { stdout, stderr: warnings.map(warning => "leads: {warning}\n").join("") }
 }
 
-fn expect_prints(command: Str, stdout: Str, warnings: [Text] = []) {
+pub fn expect_prints(command: Str, stdout: Str, warnings: [Text] = []) {
   expect run_command(command) == warned(stdout, warnings)
 }
 
-const first_report = """
-  Settlement of 2026-02-01
-
-  Lead  Partner  Received    Amount  Was  Now
-  A1    acme     2026-01-05  +40.00  new  paid, deadline 2026-03-18
-  B1    bolt     2026-01-08    0.00  new  duplicate of A1
-  A2    acme     2026-01-12  +40.00  new  paid, deadline 2026-03-18
-  B2    bolt     2026-01-20  +27.50  new  paid, deadline 2026-02-21
-  A3    acme     2026-01-27  +40.00  new  paid, deadline 2026-03-18
-
-  Partner  Adjustment
-  acme        +120.00
-  bolt         +27.50
-
-  """
-
-const first_warnings: [Text] = [
-  "rejections.csv: 2 dated after this settlement, the latest 2026-03-25 (lead A2)",
-  "merges.csv: 1 dated after this settlement, the latest 2026-02-12 (lead A3)",
-]
+fn saved_ledger() -> Ledger {
+  decode_ledger(read_file("books/ledger.json") else panic("the ledger was started"))
+}
 
 test "a preview prints the statement, and saves nothing" with scenarios {
   with_books(example_books, () => {
@@ -143,9 +137,6 @@ test "a missing file is reported" with scenarios {
   })
 }
 
-const started = "Started an empty ledger.\n"
-const already_started = refusal(1, "there's already a ledger.json, so it was left as it is")
-
 test "start saves an empty ledger, and doesn't read the books" with scenarios {
   with_books(example_books, () => {
     write_file("books/terms.json", "damaged")
@@ -181,18 +172,6 @@ test "start takes turns with other runs" with scenarios {
 
 test "whatever fails, a new ledger is saved whole or not at all" with scenarios {
   with_books(example_books, () => check_all_or_nothing("start books", reads: ["history books"]))
-}
-
-// Like `with_books`, with an empty ledger too.
-fn with_ledger(books: BookFiles, scene: fn()) {
-  with_books(books, () => {
-    expect_prints("start books", started)
-    scene()
-  })
-}
-
-fn settle_january() {
-  expect_prints("settle books --on 2026-02-01", first_report, first_warnings)
 }
 
 test "each settlement builds on the last, and the history repeats them" with scenarios {
@@ -275,10 +254,6 @@ fn files_of(books: Books) -> BookFiles {
     merges: csv_text(books.merges),
     extensions: csv_text(books.extensions),
   }
-}
-
-fn saved_ledger() -> Ledger {
-  decode_ledger(read_file("books/ledger.json") else panic("the ledger was started"))
 }
 
 fn keeps_final_payments(before: Ledger, after: Ledger, today: Date) -> Bool {
@@ -419,23 +394,6 @@ test "whatever fails, a settlement is saved whole or not at all" with scenarios 
   })
 }
 
-fn plain_terms(exclusion_days: Str, acme_dispute_days: Int) -> Text {
-  """
-    \{"exclusion_days": {exclusion_days}, "partners": \{
-      "acme": \{"dispute_days": {acme_dispute_days}, "prices": \{"2026-01-01": 40}},
-      "bolt": \{"dispute_days": 20, "prices": \{"2026-01-01": 25}}
-    }}
-    """
-}
-
-fn plain_books(exclusion_days: Str, inquiry_rows: [Str], rejection_rows: Str = "") -> BookFiles {
-  BookFiles {
-    terms: plain_terms(exclusion_days, acme_dispute_days: 45),
-    inquiries: "lead,partner,prospect,received\n{inquiry_rows.join("\n")}\n",
-    rejections: "lead,on\n{rejection_rows}",
-  }
-}
-
 const spelled_inquiries: [Str] = [
   "A1,acme,ann@example.com,2026-01-05T09:00:00Z",
   "B1,bolt,Ann@Example.com,2026-01-08T14:30:00Z",
@@ -572,106 +530,6 @@ test "an inquiry from before the exclusion schedule is refused, once it has come
   })
 }
 
-const holdback_books = BookFiles {
-  terms: `
-    {"exclusion_days": 30, "partners": {
-      "core": {"dispute_days": 21, "prices": {"2026-01-01": 30},
-               "holdback_percent": 50, "minimum_payout": 30},
-      "acme": {"dispute_days": 36500, "prices": {"2026-01-01": 40.04}, "holdback_percent": 10},
-      "bolt": {"dispute_days": 20, "prices": {"2026-01-01": 25}, "holdback_percent": 100}
-    }}
-    `,
-  inquiries: """
-    lead,partner,prospect,received
-    A1,acme,ann@example.com,2026-01-05T09:00:00Z
-    B1,bolt,ann@example.com,2026-01-08T09:00:00Z
-    A2,acme,cy@example.com,2026-01-12T09:00:00Z
-    B2,bolt,bob@example.com,2026-01-20T09:00:00Z
-    B3,bolt,bob@example.com,2026-01-22T09:00:00Z
-    C1,core,dee@example.com,2026-01-25T09:00:00Z
-    A3,acme,cyrus@example.com,2026-01-27T09:00:00Z
-    C2,core,eve@example.com,2026-02-10T09:00:00Z
-
-    """,
-  rejections: "lead,on\nA1,2026-02-10\n",
-  merges: "lead,same_as,on\nA3,A2,2026-02-12\n",
-}
-
-const first_settlement = """
-  Settlement of 2026-02-01
-
-  Lead  Partner  Received    Amount  Was  Now
-  A1    acme     2026-01-05  +40.04  new  paid, deadline 2126-01-08
-  B1    bolt     2026-01-08    0.00  new  duplicate of A1
-  A2    acme     2026-01-12  +40.04  new  paid, deadline 2126-01-08
-  B2    bolt     2026-01-20  +25.00  new  paid, deadline 2026-02-21
-  B3    bolt     2026-01-22    0.00  new  duplicate of B2
-  C1    core     2026-01-25  +30.00  new  paid, deadline 2026-02-22
-  A3    acme     2026-01-27  +40.04  new  paid, deadline 2126-01-08
-
-  Partner  Adjustment
-  acme        +120.12
-  bolt         +25.00
-  core         +30.00
-
-  """
-
-const first_payout = """
-  Payout of 2026-02-01
-
-  Partner  Earned  Paid   Held  Payout  Balance
-  acme     120.12  0.00  12.02  108.10    12.02
-  bolt      25.00  0.00  25.00    0.00    25.00
-  core      30.00  0.00  15.00    0.00    30.00
-
-  """
-
-const second_settlement = """
-  Settlement of 2026-02-22
-
-  Lead  Partner  Received    Amount  Was                        Now
-  A1    acme     2026-01-05  -40.04  paid, deadline 2126-01-08  rejected
-  B1    bolt     2026-01-08  +25.00  duplicate of A1            paid, deadline 2026-03-14
-  A3    acme     2026-01-27  -40.04  paid, deadline 2126-01-08  duplicate of A2
-  C2    core     2026-02-10  +30.00  new                        paid, deadline 2026-03-15
-
-  Partner  Adjustment
-  acme         -80.08
-  bolt         +25.00
-  core         +30.00
-
-  """
-
-const second_payout = """
-  Payout of 2026-02-22
-
-  Partner  Earned    Paid   Held  Payout  Balance
-  acme      40.04  108.10   4.01    0.00   -68.06
-  bolt      50.00    0.00  25.00   25.00    25.00
-  core      60.00    0.00  30.00   30.00    30.00
-
-  """
-
-// The scene starts after the first settlement of books that have holdbacks.
-fn with_earnings(scene: fn()) {
-  with_ledger(holdback_books, () => {
-    set_clock(date("2026-06-01").start_of_day())
-    expect_prints("settle books --on 2026-02-01", first_settlement, [
-      "inquiries.csv: 1 dated after this settlement, the latest 2026-02-10 (lead C2)",
-      "rejections.csv: 1 dated after this settlement, the latest 2026-02-10 (lead A1)",
-      "merges.csv: 1 dated after this settlement, the latest 2026-02-12 (lead A3)",
-    ])
-    scene()
-  })
-}
-
-// Leaves acme owing 68.06.
-fn pay_out_twice() {
-  expect_prints("payout books", first_payout)
-  expect_prints("settle books --on 2026-02-22", second_settlement)
-  expect_prints("payout books", second_payout)
-}
-
 test "each payout builds on the last, and the history repeats them under any terms" with scenarios {
   with_earnings(() => {
     pay_out_twice()
@@ -742,8 +600,6 @@ test "a payout takes turns with other runs" with scenarios {
 test "whatever fails, a payout is saved whole or not at all" with scenarios {
   with_earnings(() => check_all_or_nothing("payout books", reads: ["history books"]))
 }
-
-const acme_refund = "Refund of 2026-02-22: 50.00 from acme\n"
 
 test "a refund takes the last settlement's date, and its place in the history" with scenarios {
   amount = each("50.00", "50.0", "50")
@@ -895,52 +751,6 @@ test "settlements from before payouts were paid by hand, and later ones weren't"
   })
 }
 
-const extended_books = BookFiles {
-  terms: `
-    {"exclusion_days": 30, "partners": {
-      "acme": {"dispute_days": 30, "prices": {"2026-01-01": 40}, "holdback_percent": 100},
-      "bolt": {"dispute_days": 20, "prices": {"2026-01-01": 25}},
-      "core": {"dispute_days": 36500, "prices": {"2026-01-01": 30}}
-    }}
-    `,
-  inquiries: """
-    lead,partner,prospect,received
-    A1,acme,ann@example.com,2026-01-05T09:00:00Z
-    B1,bolt,ann@example.com,2026-01-08T09:00:00Z
-    A2,acme,bob@example.com,2026-01-12T09:00:00Z
-    A3,acme,cy@example.com,2026-01-20T09:00:00Z
-    C1,core,dee@example.com,2026-01-25T09:00:00Z
-
-    """,
-  rejections: "lead,on\nA1,2026-04-10\n",
-  extensions: """
-    lead,until,on
-    A1,2026-04-15,2026-01-28
-    A2,2026-02-20,2026-01-28
-    B1,2026-06-30,2026-01-28
-    A3,2026-03-31,2026-02-10
-    A3,2026-03-20,2026-02-12
-
-    """,
-}
-
-const extended_when_paid = """
-  Settlement of 2026-02-01
-
-  Lead  Partner  Received    Amount  Was  Now
-  A1    acme     2026-01-05  +40.00  new  paid, deadline 2026-04-15
-  B1    bolt     2026-01-08    0.00  new  duplicate of A1
-  A2    acme     2026-01-12  +40.00  new  paid, deadline 2026-03-03
-  A3    acme     2026-01-20  +40.00  new  paid, deadline 2026-03-03
-  C1    core     2026-01-25  +30.00  new  paid, deadline 2126-01-08
-
-  Partner  Adjustment
-  acme        +120.00
-  bolt           0.00
-  core         +30.00
-
-  """
-
 const extended_later = """
   Settlement of 2026-02-12
 
@@ -1000,25 +810,6 @@ const account_after_extensions = """
   2026-03-10        -30.00     0.00  payout
 
   """
-
-const a1_rejection_waits =
-  "rejections.csv: 1 dated after this settlement, the latest 2026-04-10 (lead A1)"
-
-fn write_extensions(rows: [Str]) {
-  write_file("books/extensions.csv", "lead,until,on\n{rows.join("\n")}\n")
-}
-
-// The scene starts after the first settlement of books that have extensions.
-fn with_extensions(scene: fn()) {
-  with_ledger(extended_books, () => {
-    set_clock(date("2026-06-01").start_of_day())
-    expect_prints("settle books --on 2026-02-01", extended_when_paid, [
-      a1_rejection_waits,
-      "extensions.csv: 2 dated after this settlement, the latest 2026-02-12 (lead A3)",
-    ])
-    scene()
-  })
-}
 
 test "a moved deadline is in the statement and the account, and holds money back" with scenarios {
   with_extensions(() => {
@@ -1138,37 +929,6 @@ test "a save that's known to have recorded nothing exits 2" with scenarios {
     set_disk_fault(fault)
     expect run_command(command) == refusal(2, `"books/ledger.json": ` + reason)
     expect read_file("books/ledger.json") == before
-  })
-}
-
-const two_lead_books = BookFiles {
-  terms: plain_terms("30", acme_dispute_days: 30),
-  inquiries: """
-    lead,partner,prospect,received
-    A1,acme,ann@example.com,2026-01-05T09:00:00Z
-    A2,acme,bob@example.com,2026-01-12T09:00:00Z
-
-    """,
-}
-
-const both_paid = """
-  Settlement of 2026-02-01
-
-  Lead  Partner  Received    Amount  Was  Now
-  A1    acme     2026-01-05  +40.00  new  paid, deadline 2026-03-03
-  A2    acme     2026-01-12  +40.00  new  paid, deadline 2026-03-03
-
-  Partner  Adjustment
-  acme         +80.00
-  bolt           0.00
-
-  """
-
-// The scene starts with two of acme's leads, no reviews and an empty ledger.
-fn with_two_leads(scene: fn()) {
-  with_ledger(two_lead_books, () => {
-    set_clock(date("2026-06-01").start_of_day())
-    scene()
   })
 }
 
