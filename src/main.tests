@@ -3,8 +3,8 @@ import csv { Csv }
 import json
 import random { Rng }
 import server/scenarios {
-  CommandResult, DiskFault, check_all_or_nothing, check_concurrent, move_clock, read_file,
-  remove_file, run_command, set_disk_fault, start_command, write_file,
+  CommandResult, DiskFault, move_clock, read_file, remove_file, run_command, set_disk_fault,
+  write_file,
 }
 import ./books { Books }
 import ./caps { CapTooLow }
@@ -45,7 +45,7 @@ pub fn set_clock(now: Moment) { move_clock(now - Clock.now()) }
 
 // The scene starts with no ledger, at noon on 2026-02-21. That's the last day to dispute the
 // example's B2, if it's paid on February 1.
-fn with_books(books: BookFiles, scene: fn()) {
+pub fn with_books(books: BookFiles, scene: fn()) {
   scenarios.run(main, autostart: false, () => {
     write_books(books)
     set_clock(date("2026-02-21").start_of_day() + 12h)
@@ -65,11 +65,11 @@ pub fn with_ledger(books: BookFiles, scene: fn()) {
 
 const already_started = refusal(1, "there's already a ledger.json, so it was left as it is")
 
-fn refusal(exit_code: u8, message: Str) -> CommandResult {
+pub fn refusal(exit_code: u8, message: Str) -> CommandResult {
   CommandResult { exit_code, stderr: "leads: {message}\n" }
 }
 
-fn warned(stdout: Str, warnings: [Text]) -> CommandResult {
+pub fn warned(stdout: Str, warnings: [Text]) -> CommandResult {
   CommandResult { stdout, stderr: warnings.map(warning => "leads: {warning}\n").join("") }
 }
 
@@ -156,24 +156,6 @@ test "start leaves any ledger as it is, even on a full disk" with scenarios {
   })
 }
 
-test "start says so if it can't save" with scenarios {
-  with_books(example_books, () => {
-    expect run_command("start other") == refusal(2, `"other/ledger.json": no such file or folder`)
-    set_disk_fault(:full)
-    expect run_command("start books") == refusal(2, `"books/ledger.json": the disk is full`)
-    expect read_file("books/ledger.json") is none
-  })
-}
-
-test "start takes turns with other runs" with scenarios {
-  second = each("start books", "settle books --on 2026-02-01", "preview books --on 2026-02-01")
-  with_books(example_books, () => check_concurrent("start books", second))
-}
-
-test "whatever fails, a new ledger is saved whole or not at all" with scenarios {
-  with_books(example_books, () => check_all_or_nothing("start books", reads: ["history books"]))
-}
-
 test "each settlement builds on the last, and the history repeats them" with scenarios {
   with_ledger(example_books, () => {
     settle_january()
@@ -223,19 +205,6 @@ test "an earlier date can't take back a payment whose deadline has passed" with 
       "the payment for lead A1 is now past dispute, so an earlier date can't change it",
     )
     expect read_file("books/ledger.json") == saved
-  })
-}
-
-test "a run that's held up past midnight goes by the new day" with scenarios {
-  with_ledger(example_books, () => {
-    settle_january()
-    set_clock(date("2026-03-19").start_of_day() - 1s)
-    set_disk_fault(:slow(2s))
-    first = start_command("settle books --on 2026-02-02")
-    scenarios.wait(500ms)
-    expect run_command("settle books").stdout
-      .ends_with("acme           0.00\nbolt           0.00\n")
-    expect first.wait_for_exit(1m) == 0
   })
 }
 
@@ -365,32 +334,6 @@ test "a damaged ledger is never taken for an empty one" with scenarios {
 test "a folder that's missing has no history" with scenarios {
   with_books(example_books, () => {
     expect run_command("history other") == refusal(2, `"other/ledger.json": no such file or folder`)
-  })
-}
-
-test "a settlement whose output is lost is still in the history" with scenarios {
-  with_ledger(example_books, () => {
-    process = start_command("settle books --on 2026-02-01")
-    process.close_output()
-    expect process.wait_for_exit(1m) == 3
-    expect process.stderr().ends_with(warned("", first_warnings).stderr)
-    expect_prints("history books", first_report)
-  })
-}
-
-test "two runs at once act as if one ran after the other" with scenarios {
-  second = each(
-    "settle books --on 2026-02-01",
-    "settle books --on 2026-02-15",
-    "preview books --on 2026-02-15",
-  )
-  with_ledger(example_books, () => check_concurrent("settle books --on 2026-02-01", second))
-}
-
-test "whatever fails, a settlement is saved whole or not at all" with scenarios {
-  with_ledger(example_books, () => {
-    settle_january()
-    check_all_or_nothing("settle books --on 2026-02-15", reads: ["history books"])
   })
 }
 
@@ -582,25 +525,6 @@ test "there's nothing to pay or show without a ledger, or before a settlement" w
   })
 }
 
-test "a payout whose output is lost is in the history, and isn't sent again" with scenarios {
-  with_earnings(() => {
-    process = start_command("payout books")
-    process.close_output()
-    expect process.wait_for_exit(1m) == 3
-    expect run_command("payout books").exit_code == 0
-    expect_prints("history books", "{first_settlement}\n{first_payout}")
-  })
-}
-
-test "a payout takes turns with other runs" with scenarios {
-  second = each("payout books", "payout books --dry-run", "settle books --on 2026-02-22")
-  with_earnings(() => check_concurrent("payout books", second))
-}
-
-test "whatever fails, a payout is saved whole or not at all" with scenarios {
-  with_earnings(() => check_all_or_nothing("payout books", reads: ["history books"]))
-}
-
 test "a refund takes the last settlement's date, and its place in the history" with scenarios {
   amount = each("50.00", "50.0", "50")
   with_earnings(() => {
@@ -630,22 +554,6 @@ test "a refund is refused for more than was paid, or an unknown partner" with sc
       == refusal(1, "the refund is more than partner acme has been paid")
     expect run_command("refund books Acme 1") == refusal(1, "partner Acme is in no settlement")
     expect read_file("books/ledger.json") == saved
-  })
-}
-
-test "a refund takes turns with other runs" with scenarios {
-  second = each("refund books acme 100", "payout books", "settle books --on 2026-02-22")
-  with_earnings(() => {
-    expect_prints("payout books", first_payout)
-    check_concurrent("refund books acme 100", second)
-  })
-}
-
-// A second run can't record this one again, since it's more than half of what was paid.
-test "whatever fails, a refund is saved whole or not at all" with scenarios {
-  with_earnings(() => {
-    expect_prints("payout books", first_payout)
-    check_all_or_nothing("refund books acme 100", reads: ["history books"])
   })
 }
 
@@ -862,73 +770,6 @@ test "extensions that can't be read are never taken for none" with scenarios {
     result = run_command("{command} books")
     expect result.exit_code == 2 and result.stderr.contains("extensions.csv")
     expect saved_ledger() == Ledger.new()
-  })
-}
-
-test "a settlement that extends a payment takes turns with a payout" with scenarios {
-  with_extensions(() => {
-    set_clock(date("2026-03-03").start_of_day() + 12h)
-    check_concurrent("settle books --on 2026-03-03", "payout books")
-  })
-}
-
-const recording_commands: [Str] = [
-  "start books",
-  "settle books --on 2026-02-22",
-  "payout books",
-  "refund books acme 10",
-]
-
-// The scene starts where one of those commands has something to record.
-fn with_work_for(command: Str, scene: fn()) {
-  if command == "start books" { return with_books(example_books, scene) }
-  with_earnings(() => {
-    if command != "payout books" { expect_prints("payout books", first_payout) }
-    scene()
-  })
-}
-
-const look_first = "this may have been recorded, so look in `history` before trying again"
-
-test "a command whose last sync fails says that it may have been recorded" with scenarios {
-  command = each(recording_commands)
-  with_work_for(command, () => {
-    before = read_file("books/ledger.json")
-    set_disk_fault(:error_after(1))
-    result = run_command(command)
-    expect read_file("books/ledger.json") != before
-    expect result == refusal(3, `"books/ledger.json": the system reported an error; ` + look_first)
-  })
-}
-
-// Kills and power cuts leave no exit code to go by, and the all-or-nothing tests have those.
-test "whatever fails, the exit code is true to the ledger" with scenarios {
-  command = each(recording_commands)
-  with_work_for(command, () => {
-    before = read_file("books/ledger.json")
-    result = simulate(except: [:crash, :power_loss], () => run_command(command))
-    is_visible = read_file("books/ledger.json") != before
-    scenarios.power_loss()
-    is_durable = read_file("books/ledger.json") != before
-    match result.exit_code {
-      0 => expect is_visible and is_durable
-      1 | 2 => expect not is_visible and not is_durable
-      else => expect result.exit_code == 3 and result.stderr.contains(look_first)
-    }
-  })
-}
-
-test "a save that's known to have recorded nothing exits 2" with scenarios {
-  command = each(recording_commands)
-  (fault, reason) = each(
-    (DiskFault.full, "the disk is full"),
-    (DiskFault.error_after(0), "the system reported an error"),
-  )
-  with_work_for(command, () => {
-    before = read_file("books/ledger.json")
-    set_disk_fault(fault)
-    expect run_command(command) == refusal(2, `"books/ledger.json": ` + reason)
-    expect read_file("books/ledger.json") == before
   })
 }
 
