@@ -2,17 +2,11 @@
 import csv { Csv }
 import json
 import random { Rng }
-import server/scenarios {
-  CommandResult, DiskFault, move_clock, read_file, remove_file, run_command, set_disk_fault,
-  write_file,
-}
+import server/scenarios { CommandResult, move_clock, read_file, run_command, write_file }
 import ./books { Books }
 import ./caps { CapTooLow }
 import ./command_tests/books/example { example_books, first_report, first_warnings, settle_january }
 import ./command_tests/books/extended { a1_rejection_waits, with_extensions }
-import ./command_tests/books/holdbacks {
-  acme_refund, first_settlement, holdback_books, pay_out_twice, second_settlement, with_earnings,
-}
 import ./command_tests/books/plain { both_paid, plain_books, two_lead_books, with_two_leads }
 import ./histories { History, days_after }
 import ./model { model_warnings }
@@ -62,7 +56,7 @@ pub fn with_ledger(books: BookFiles, scene: fn()) {
   })
 }
 
-const already_started = refusal(1, "there's already a ledger.json, so it was left as it is")
+pub const already_started = refusal(1, "there's already a ledger.json, so it was left as it is")
 
 pub fn refusal(exit_code: u8, message: Str) -> CommandResult {
   CommandResult { exit_code, stderr: "leads: {message}\n" }
@@ -76,7 +70,7 @@ pub fn expect_prints(command: Str, stdout: Str, warnings: [Text] = []) {
   expect run_command(command) == warned(stdout, warnings)
 }
 
-fn saved_ledger() -> Ledger {
+pub fn saved_ledger() -> Ledger {
   decode_ledger(read_file("books/ledger.json") else panic("the ledger was started"))
 }
 
@@ -133,25 +127,6 @@ test "books that can't be settled are refused" with scenarios {
 test "a missing file is reported" with scenarios {
   with_books(example_books, () => {
     expect run_command("preview other") == refusal(2, `"other/terms.json": no such file or folder`)
-  })
-}
-
-test "start saves an empty ledger, and doesn't read the books" with scenarios {
-  with_books(example_books, () => {
-    write_file("books/terms.json", "damaged")
-    expect_prints("start books", started)
-    expect read_file("books/ledger.json") == `{"statements":[]}` + "\n"
-    expect_prints("history books", "")
-  })
-}
-
-test "start leaves any ledger as it is, even on a full disk" with scenarios {
-  (saved, fault) = (each(`{"statements": []}`, "", "damaged"), each(DiskFault.ok, DiskFault.full))
-  with_books(example_books, () => {
-    write_file("books/ledger.json", saved)
-    set_disk_fault(fault, optional: true)
-    expect run_command("start books") == already_started
-    expect read_file("books/ledger.json") == saved
   })
 }
 
@@ -263,76 +238,6 @@ test "any date is settled, unless it changes what's now past dispute" (seed: Int
       for _ in 0..rng.below(16) { history.advance(edit rng) }
       expect_settles_in_time(edit history, edit rng)
     }
-  })
-}
-
-test "a missing ledger is never taken for an empty one" with scenarios {
-  with_ledger(example_books, () => {
-    settle_january()
-    remove_file("books/ledger.json")
-    expect run_command("settle books") == refusal(
-      2,
-      "no ledger.json: restore the file, or run `start` if these books have never been settled",
-    )
-    expect read_file("books/ledger.json") is none
-  })
-}
-
-type Action = start | settle | preview | history | lose_ledger | damage_ledger | wait_a_week
-
-// Runs a command, and checks what it does to the ledger's file.
-fn expect_keeps_ledger(command: Str) {
-  before = read_file("books/ledger.json")
-  result = run_command("{command} books")
-  after = read_file("books/ledger.json")
-  if before is none {
-    expect (after is not none) == (command == "start")
-    expect result.exit_code == if command is "start" | "preview" { 0 } else { 2 }
-  } else if command == "settle" and result.exit_code == 0 {
-    (was, now) = (decode_ledger(before else "").statements, saved_ledger().statements)
-    expect now.first_items(was.size) == was
-  } else {
-    expect after == before
-  }
-}
-
-test "only start creates a ledger, and nothing replaces one" (actions: [Action; 16])
-    with scenarios {
-  with_books(
-    example_books,
-    () => for action in actions {
-      match action {
-        :start | :settle | :preview | :history => expect_keeps_ledger(action.name)
-        :lose_ledger => remove_file("books/ledger.json")
-        :damage_ledger => write_file("books/ledger.json", "damaged")
-        :wait_a_week => move_clock(24h * 7)
-      }
-    },
-  )
-}
-
-test "a ledger that can't be read is never taken for an empty one" with scenarios {
-  command = each("settle", "preview", "history")
-  with_books(example_books, () => {
-    write_file("books/ledger.json/inside", "")
-    result = run_command("{command} books")
-    expect result.exit_code == 2 and result.stdout == "" and result.stderr.contains("ledger.json")
-  })
-}
-
-test "a damaged ledger is never taken for an empty one" with scenarios {
-  command = each("settle", "preview", "history")
-  with_books(example_books, () => {
-    write_file("books/ledger.json", "")
-    result = run_command("{command} books")
-    expect result.exit_code == 2 and result.stderr.starts_with("leads: ledger.json: ")
-    expect read_file("books/ledger.json") == ""
-  })
-}
-
-test "a folder that's missing has no history" with scenarios {
-  with_books(example_books, () => {
-    expect run_command("history other") == refusal(2, `"other/ledger.json": no such file or folder`)
   })
 }
 
@@ -469,71 +374,6 @@ test "an inquiry from before the exclusion schedule is refused, once it has come
     expect run_command("preview books --on 2026-03-01")
       == refusal(1, "lead A1 came before exclusion_days had a length")
     expect run_command("preview books --on 2026-01-19").exit_code == 0
-  })
-}
-
-// The same two settlements, as they were saved before there were payouts.
-const ledger_paid_by_hand =
-  `{"statements":[{"day":"2026-02-01","adjustments":{"acme":120.12,"bolt":25.00,"core":30.00},`
-    + `"changes":{"A1":{"partner":"acme","received":"2026-01-05T09:00:00.000Z",`
-    + `"now":{"verdict":"payable","payment":{"amount":40.04,"deadline":"2126-01-08"}}},`
-    + `"B1":{"partner":"bolt","received":"2026-01-08T09:00:00.000Z",`
-    + `"now":{"verdict":{"duplicate":"A1"}}},`
-    + `"A2":{"partner":"acme","received":"2026-01-12T09:00:00.000Z",`
-    + `"now":{"verdict":"payable","payment":{"amount":40.04,"deadline":"2126-01-08"}}},`
-    + `"B2":{"partner":"bolt","received":"2026-01-20T09:00:00.000Z",`
-    + `"now":{"verdict":"payable","payment":{"amount":25.00,"deadline":"2026-02-21"}}},`
-    + `"B3":{"partner":"bolt","received":"2026-01-22T09:00:00.000Z",`
-    + `"now":{"verdict":{"duplicate":"B2"}}},`
-    + `"C1":{"partner":"core","received":"2026-01-25T09:00:00.000Z",`
-    + `"now":{"verdict":"payable","payment":{"amount":30.00,"deadline":"2026-02-22"}}},`
-    + `"A3":{"partner":"acme","received":"2026-01-27T09:00:00.000Z",`
-    + `"now":{"verdict":"payable","payment":{"amount":40.04,"deadline":"2126-01-08"}}}}},`
-    + `{"day":"2026-02-22","adjustments":{"acme":-80.08,"bolt":25.00,"core":30.00},`
-    + `"changes":{"A1":{"partner":"acme","received":"2026-01-05T09:00:00.000Z",`
-    + `"was":{"verdict":"payable","payment":{"amount":40.04,"deadline":"2126-01-08"}},`
-    + `"now":{"verdict":"rejected"}},"B1":{"partner":"bolt","received":"2026-01-08T09:00:00.000Z",`
-    + `"was":{"verdict":{"duplicate":"A1"}},`
-    + `"now":{"verdict":"payable","payment":{"amount":25.00,"deadline":"2026-03-14"}}},`
-    + `"A3":{"partner":"acme","received":"2026-01-27T09:00:00.000Z",`
-    + `"was":{"verdict":"payable","payment":{"amount":40.04,"deadline":"2126-01-08"}},`
-    + `"now":{"verdict":{"duplicate":"A2"}}},`
-    + `"C2":{"partner":"core","received":"2026-02-10T09:00:00.000Z",`
-    + `"now":{"verdict":"payable","payment":{"amount":30.00,"deadline":"2026-03-15"}}}}}]}`
-
-const account_paid_by_hand = """
-  Account of acme
-
-  Date        Lead   Amount  Balance  Note
-  2026-02-01  A1     +40.04    40.04  paid, deadline 2126-01-08
-  2026-02-01  A2     +40.04    80.08  paid, deadline 2126-01-08
-  2026-02-01  A3     +40.04   120.12  paid, deadline 2126-01-08
-  2026-02-01        -120.12     0.00  paid by hand
-  2026-02-22  A1     -40.04   -40.04  rejected
-  2026-02-22  A3     -40.04   -80.08  duplicate of A2
-  2026-02-22         +80.08     0.00  paid by hand
-
-  """
-
-test "settlements from before payouts were paid by hand, and later ones weren't" with scenarios {
-  with_earnings(() => {
-    write_file("books/ledger.json", ledger_paid_by_hand)
-    expect_prints("account books acme", account_paid_by_hand)
-    expect run_command("payout books").stdout.contains("acme      40.04  40.04   4.01    0.00")
-    expect_prints("history books", "{first_settlement}\n{second_settlement}")
-
-    write_file(
-      "books/inquiries.csv",
-      "{holdback_books.inquiries}A4,acme,flo,2026-02-24T09:00:00Z\n",
-    )
-    expect run_command("settle books --on 2026-02-24").exit_code == 0
-    expect run_command("payout books").stdout.contains("acme      80.08  40.04   8.01   32.03")
-    expect_prints(
-      "account books acme",
-      account_paid_by_hand
-        + "2026-02-24  A4     +40.04    40.04  paid, deadline 2126-01-31\n"
-        + "2026-02-24         -32.03     8.01  payout\n",
-    )
   })
 }
 
@@ -820,39 +660,5 @@ test "a lead's id can't add a line to a warning" with scenarios {
     expect_prints("preview books --on 2026-02-01", both_paid, [
       `inquiries.csv: 1 dated after this settlement, the latest 2026-02-02 (lead "B\x0a1")`,
     ])
-  })
-}
-
-// This and the next follow README.md's steps for a ledger that's out of date.
-test "a restored ledger is caught up by repeating what it lacks" with scenarios {
-  with_earnings(() => {
-    backup = read_file("books/ledger.json") else panic("it has settled")
-    pay_out_twice()
-    expect_prints("refund books acme 50", acme_refund)
-    lost = saved_ledger()
-
-    write_file("books/ledger.json", backup)
-    expect_prints("history books", first_settlement)
-    pay_out_twice()
-    expect_prints("refund books acme 50", acme_refund)
-    expect saved_ledger() == lost
-  })
-}
-
-test "if a repeated payout records more than was sent, a refund evens it out" with scenarios {
-  with_two_leads(() => {
-    backup = read_file("books/ledger.json") else panic("it was started")
-    expect_prints("settle books --on 2026-02-01", both_paid)
-    expect run_command("payout books").stdout.contains("acme      80.00  0.00  0.00   80.00")
-
-    write_file("books/ledger.json", backup)
-    write_file("books/inquiries.csv", "{two_lead_books.inquiries}A3,acme,cy,2026-01-20T09:00:00Z\n")
-    for command in ["settle books --on 2026-02-01", "payout books"] {
-      expect run_command(command).exit_code == 0
-    }
-
-    expect run_command("payout books --dry-run").stdout.contains("acme     120.00  120.00")
-    expect run_command("refund books acme 40").exit_code == 0
-    expect run_command("payout books").stdout.contains("acme     120.00  80.00  0.00   40.00")
   })
 }
