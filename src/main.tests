@@ -6,8 +6,8 @@ import server/scenarios { CommandResult, move_clock, read_file, run_command, wri
 import ./books { Books }
 import ./caps { CapTooLow }
 import ./command_tests/books/example { example_books, first_report, first_warnings, settle_january }
-import ./command_tests/books/extended { a1_rejection_waits, with_extensions }
-import ./command_tests/books/plain { both_paid, plain_books, two_lead_books, with_two_leads }
+import ./command_tests/books/extended { with_extensions }
+import ./command_tests/books/plain { both_paid, plain_books, with_two_leads }
 import ./histories { History, days_after }
 import ./model { model_warnings }
 import ./samples { date }
@@ -30,7 +30,7 @@ fn write_books(books: BookFiles) {
   if books.extensions is some(text) { write_file("books/extensions.csv", text) }
 }
 
-fn write_extensions(rows: [Str]) {
+pub fn write_extensions(rows: [Str]) {
   write_file("books/extensions.csv", "lead,until,on\n{rows.join("\n")}\n")
 }
 
@@ -377,89 +377,6 @@ test "an inquiry from before the exclusion schedule is refused, once it has come
   })
 }
 
-const extended_later = """
-  Settlement of 2026-02-12
-
-  Lead  Partner  Received    Amount  Was                        Now
-  A3    acme     2026-01-20    0.00  paid, deadline 2026-03-03  paid, deadline 2026-03-31
-
-  Partner  Adjustment
-  acme           0.00
-  bolt           0.00
-  core           0.00
-
-  """
-
-const rejected_in_extra_time = """
-  Settlement of 2026-04-15
-
-  Lead  Partner  Received    Amount  Was                        Now
-  A1    acme     2026-01-05  -40.00  paid, deadline 2026-04-15  rejected
-  B1    bolt     2026-01-08  +25.00  duplicate of A1            paid, deadline 2026-06-30
-
-  Partner  Adjustment
-  acme         -40.00
-  bolt         +25.00
-  core           0.00
-
-  """
-
-const extended_for_core = """
-  Settlement of 2026-03-10
-
-  Lead  Partner  Received    Amount  Was                        Now
-  C1    core     2026-01-25    0.00  paid, deadline 2126-01-08  paid, deadline 2126-06-30
-
-  Partner  Adjustment
-  acme           0.00
-  bolt           0.00
-  core           0.00
-
-  """
-
-const payout_after_extensions = """
-  Payout of 2026-03-10
-
-  Partner  Earned  Paid   Held  Payout  Balance
-  acme     120.00  0.00  40.00   80.00    40.00
-  bolt       0.00  0.00   0.00    0.00     0.00
-  core      30.00  0.00   0.00   30.00     0.00
-
-  """
-
-const account_after_extensions = """
-  Account of core
-
-  Date        Lead  Amount  Balance  Note
-  2026-02-01  C1    +30.00    30.00  paid, deadline 2126-01-08
-  2026-03-10  C1      0.00    30.00  paid, deadline 2126-06-30
-  2026-03-10        -30.00     0.00  payout
-
-  """
-
-test "a moved deadline is in the statement and the account, and holds money back" with scenarios {
-  with_extensions(() => {
-    expect_prints("preview books --on 2026-02-12", extended_later, [a1_rejection_waits])
-    write_extensions(["B1,2026-06-30,2026-01-28"])
-    expect_prints("preview books --on 2026-04-15", rejected_in_extra_time)
-    write_extensions(["B1,2026-06-30,2026-01-28", "C1,2126-06-30,2026-03-10"])
-    expect_prints("settle books --on 2026-03-10", extended_for_core, [a1_rejection_waits])
-    expect_prints("payout books", payout_after_extensions)
-    expect_prints("account books core", account_after_extensions)
-  })
-}
-
-test "no date extends a payment that's past dispute today" with scenarios {
-  with_extensions(() => {
-    expect run_command("settle books --on 2026-02-12") == refusal(
-      1,
-      "the payment for lead A3 is now past dispute, so an earlier date can't change it",
-    )
-    expect run_command("settle books").exit_code == 0
-    expect saved_ledger().payment_for("A3")?.deadline == date("2026-03-03")
-  })
-}
-
 test "an extension of an unknown lead, or with a bad date, is refused" with scenarios {
   command = each("preview", "settle")
   bad_date = "must be a date, such as 2026-01-02, on line 2"
@@ -488,38 +405,6 @@ test "extensions that can't be read are never taken for none" with scenarios {
     result = run_command("{command} books")
     expect result.exit_code == 2 and result.stderr.contains("extensions.csv")
     expect saved_ledger() == Ledger.new()
-  })
-}
-
-test "rows that are dated ahead wait, with a warning" with scenarios {
-  command = each("preview", "settle")
-  (file, contents, warning) = each(
-    (
-      "rejections.csv",
-      "lead,on\nA2,2026-02-02\nA1,2072-01-05\n",
-      "2 dated after this settlement, the latest 2072-01-05 (lead A1)",
-    ),
-    (
-      "inquiries.csv",
-      two_lead_books.inquiries
-        + "B2,bolt,cy@example.com,2026-02-01T20:00:00-08:00\n"
-        + "B1,bolt,dee@example.com,2026-02-02T18:00:00Z\n",
-      "2 dated after this settlement, the latest 2026-02-02 (lead B2)",
-    ),
-    (
-      "merges.csv",
-      "lead,same_as,on,checked in 2026\nA2,A1,2062-01-20,yes\n",
-      "1 dated after this settlement, the latest 2062-01-20 (lead A2)",
-    ),
-    (
-      "extensions.csv",
-      "lead,until,on\nA1,2026-03-01,2026-02-01\nA2,2026-05-31,2026-03-04\n",
-      "1 dated after this settlement, the latest 2026-03-04 (lead A2)",
-    ),
-  )
-  with_two_leads(() => {
-    write_file("books/{file}", contents)
-    expect_prints("{command} books --on 2026-02-01", both_paid, ["{file}: {warning}"])
   })
 }
 
@@ -595,70 +480,4 @@ fn expect_row_is_never_lost(seed: Int) {
 test "in any columns, a row counts, and is refused if it's joined to the line before" (seed: Int)
     with scenarios {
   with_two_leads(() => expect_row_is_never_lost(seed))
-}
-
-const extended_in_time = """
-  Settlement of 2026-03-03
-
-  Lead  Partner  Received    Amount  Was                        Now
-  A1    acme     2026-01-05    0.00  paid, deadline 2026-03-03  paid, deadline 2026-04-30
-
-  Partner  Adjustment
-  acme           0.00
-  bolt           0.00
-
-  """
-
-const not_extended = """
-  Settlement of 2026-03-10
-
-  No lead has changed.
-
-  Partner  Adjustment
-  acme           0.00
-  bolt           0.00
-
-  """
-
-const rejected_too_late = """
-  Settlement of 2026-05-31
-
-  Lead  Partner  Received    Amount  Was                        Now
-  A2    acme     2026-01-12    0.00  paid, deadline 2026-03-03  rejected, but past dispute
-
-  Partner  Adjustment
-  acme           0.00
-  bolt           0.00
-
-  """
-
-test "an extension that's settled too late leaves the payment final, with a warning"
-    with scenarios {
-  with_two_leads(() => {
-    expect_prints("settle books --on 2026-02-01", both_paid)
-    write_extensions(["A1,2026-04-30,2026-02-20", "A2,2026-05-31,2026-03-04"])
-    expect_prints("preview books --on 2026-03-03", extended_in_time, [
-      "extensions.csv: 1 dated after this settlement, the latest 2026-03-04 (lead A2)",
-    ])
-
-    too_late = ["A1", "A2"].map(
-      lead => "extensions.csv: too late for lead {lead}, whose deadline was 2026-03-03"
-    )
-    expect_prints("settle books --on 2026-03-10", not_extended, too_late)
-    write_file("books/rejections.csv", "lead,on\nA2,2026-05-20\n")
-    expect_prints("preview books --on 2026-05-31", rejected_too_late, too_late[1..])
-    expect run_command("preview books --on 2026-06-01").stderr == ""
-  })
-}
-
-test "a lead's id can't add a line to a warning" with scenarios {
-  with_two_leads(() => {
-    write_file(
-      "books/inquiries.csv",
-      "{two_lead_books.inquiries}\"B\n1\",bolt,cy,2026-02-02T00:00:00Z\n",
-    )
-    expect_prints("preview books --on 2026-02-01", both_paid, [
-      `inquiries.csv: 1 dated after this settlement, the latest 2026-02-02 (lead "B\x0a1")`,
-    ])
-  })
 }
