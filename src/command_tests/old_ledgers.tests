@@ -1,7 +1,8 @@
 // Ledgers that earlier versions of the program saved.
 import server/scenarios { run_command, write_file }
-import ../main { expect_prints }
+import ../main { already_started, expect_prints, with_books }
 import ./books/holdbacks { first_settlement, holdback_books, second_settlement, with_earnings }
+import ./books/plain { plain_books, spelled_inquiries }
 
 // The same two settlements, as they were saved before there were payouts.
 const ledger_paid_by_hand =
@@ -65,5 +66,42 @@ test "settlements from before payouts were paid by hand, and later ones weren't"
         + "2026-02-24  A4     +40.04    40.04  paid, deadline 2126-01-31\n"
         + "2026-02-24         -32.03     8.01  payout\n",
     )
+  })
+}
+
+// As an earlier version saved it, when each spelling of Ann's address was paid.
+const ledger_of_three_spellings =
+  `{"statements":[{"day":"2026-02-01","adjustments":{"acme":40.00,"bolt":50.00},"changes":{`
+    + `"A1":{"partner":"acme","received":"2026-01-05T09:00:00.000Z",`
+    + `"now":{"verdict":"payable","payment":{"amount":40.00,"deadline":"2026-03-18"}}},`
+    + `"B1":{"partner":"bolt","received":"2026-01-08T14:30:00.000Z",`
+    + `"now":{"verdict":"payable","payment":{"amount":25.00,"deadline":"2026-02-21"}}},`
+    + `"B2":{"partner":"bolt","received":"2026-01-09T10:00:00.000Z",`
+    + `"now":{"verdict":"payable","payment":{"amount":25.00,"deadline":"2026-02-21"}}}}}]}`
+
+test "spellings that were paid separately are resettled as after a merge" with scenarios {
+  expected = """
+    Settlement of 2026-02-15
+
+    Lead  Partner  Received    Amount  Was                        Now
+    B1    bolt     2026-01-08  -25.00  paid, deadline 2026-02-21  duplicate of A1
+    B2    bolt     2026-01-09  -25.00  paid, deadline 2026-02-21  duplicate of A1
+
+    Partner  Adjustment
+    acme           0.00
+    bolt         -50.00
+
+    """
+  books = plain_books("30", spelled_inquiries[..3])
+  with_books(books, () => {
+    write_file("books/ledger.json", ledger_of_three_spellings)
+    expect run_command("start books") == already_started
+    expect_prints("preview books --on 2026-02-15", expected)
+
+    // Once bolt's payments are past dispute, it's acme's that goes, and after that none.
+    expect run_command("preview books --on 2026-02-22").stdout
+      .ends_with("acme         -40.00\nbolt           0.00\n")
+    expect run_command("preview books --on 2026-03-19").stdout
+      .ends_with("acme           0.00\nbolt           0.00\n")
   })
 }

@@ -23,6 +23,17 @@ pub fn plain_books(
   }
 }
 
+// Ann's address is spelled in three ways, and one customer id in two.
+pub const spelled_inquiries: [Str] = [
+  "A1,acme,ann@example.com,2026-01-05T09:00:00Z",
+  "B1,bolt,Ann@Example.com,2026-01-08T14:30:00Z",
+  "B2,bolt,ann@example.com ,2026-01-09T10:00:00Z",
+  "A2,acme,003xA,2026-01-12T11:00:00Z",
+  "B3,bolt,003xa,2026-01-13T11:00:00Z",
+  "B4,bolt, 003xA,2026-01-14T11:00:00Z",
+  "A3,acme,ann+web@example.com,2026-01-15T11:00:00Z",
+]
+
 pub const two_lead_books = BookFiles {
   terms: plain_terms("30", acme_dispute_days: 30),
   inquiries: """
