@@ -70,6 +70,17 @@ test "an extension of an unknown lead, or with a bad date, is refused" with scen
   })
 }
 
+test "an unknown lead that's both rejected and extended is said to be in extensions.csv"
+    with scenarios {
+  command = each("preview", "settle")
+  with_extensions(() => {
+    write_file("books/rejections.csv", "lead,on\nA1,2026-02-10\nZ9,2026-04-02\n")
+    write_extensions(["Z9,2026-06-30,2026-04-02"])
+    expect run_command("{command} books --on 2026-04-02")
+      == refusal(1, "lead Z9 is in extensions.csv, but has no inquiry")
+  })
+}
+
 test "extensions that can't be read are never taken for none" with scenarios {
   command = each("preview", "settle")
   (name, contents) = each(

@@ -4,7 +4,7 @@ import ../main { already_started, expect_prints, with_books }
 import ./books/holdbacks { first_settlement, holdback_books, second_settlement, with_earnings }
 import ./books/plain { plain_books, spelled_inquiries }
 
-// The same two settlements, as they were saved before there were payouts.
+// The two settlements of the holdback books, as they were saved before there were payouts.
 const ledger_paid_by_hand =
   `{"statements":[{"day":"2026-02-01","adjustments":{"acme":120.12,"bolt":25.00,"core":30.00},`
     + `"changes":{"A1":{"partner":"acme","received":"2026-01-05T09:00:00.000Z",`
