@@ -92,10 +92,12 @@ pub fn start_ledger(folder: Path) {
 
 pub fn read_ledger(folder: Path) -> Ledger { parse_ledger(io.read("{folder}/ledger.json")) }
 
-// Saves all of the change or none of it. Other runs wait their turn, so no lead is paid by two.
-pub fn change_ledger<E>(folder: Path, change: fn(edit Ledger) fails E) {
+// Saves all of the change or none of it, and returns what `change` does. Other runs wait their
+// turn, so no lead is paid by two.
+pub fn change_ledger<T: Owned, E>(folder: Path, change: fn(edit Ledger) -> T fails E) -> T {
   claim never uses files except [files.read, io.update]
 
+  var outcome: T? = none
   var count_before: Int? = none  // This is none until there's something to save.
   io.update("{folder}/ledger.json", contents => {
     // Taking a lost ledger for an empty one would pay every lead afresh.
@@ -103,7 +105,7 @@ pub fn change_ledger<E>(folder: Path, change: fn(edit Ledger) fails E) {
 
     var ledger = parse_ledger(contents else fail NoLedger {})
     count = record_count(ledger)
-    change(edit ledger)
+    outcome = change(edit ledger)
     if record_count(ledger) != count { count_before = count }
     encode_ledger(ledger).into_bytes()
   }) catch io.Error(cause) {
@@ -111,6 +113,8 @@ pub fn change_ledger<E>(folder: Path, change: fn(edit Ledger) fails E) {
     if count_before is some(count) and may_have_grown(folder, count) { fail MaybeSaved { cause } }
     fail cause
   }
+
+  outcome else panic("an update that succeeds has made its change")
 }
 
 // Every change to a ledger adds a statement or a transfer.

@@ -98,7 +98,6 @@ fn start(folder: Path) -> Text {
 }
 
 fn settle(folder: Path, on: Date?) -> Output {
-  var output = Output { text: "" }
   change_ledger(folder, (edit ledger) => {
     // The books and the clock are read during this run's turn, which may come after a long wait.
     // Old books could undo a newer settlement, and an old date could reopen a dispute.
@@ -112,10 +111,8 @@ fn settle(folder: Path, on: Date?) -> Output {
       refuse_unknown_lead(id, books)
     }
 
-    output = Output { warnings: warnings(ledger, books, statement.day), text: report(statement) }
+    Output { warnings: warnings(ledger, books, statement.day), text: report(statement) }
   })
-
-  output
 }
 
 fn preview(folder: Path, day: Date) -> Output {
@@ -144,12 +141,9 @@ fn refuse_unknown_lead(id: LeadId, books: Books) -> never {
 }
 
 fn pay_out(folder: Path) -> Text {
-  var output = ""
   change_ledger(folder, (edit ledger) => {
-    output = report_payout(payouts.pay_out(edit ledger, read_terms(folder)))
+    report_payout(payouts.pay_out(edit ledger, read_terms(folder)))
   })
-
-  output
 }
 
 fn preview_payout(folder: Path) -> Text {
@@ -157,12 +151,9 @@ fn preview_payout(folder: Path) -> Text {
 }
 
 fn refund(folder: Path, partner: Str, amount: RefundAmount) -> Text {
-  var output = ""
   change_ledger(folder, (edit ledger) => {
-    output = report_refund(payouts.refund(edit ledger, partner, amount))
+    report_refund(payouts.refund(edit ledger, partner, amount))
   })
-
-  output
 }
 
 // Trying again blindly could record a refund twice, or hide a payout that was never sent.
