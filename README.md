@@ -206,7 +206,7 @@ repaid,** by the bank's records, and with the statements that you kept. If anyth
 
 ## The library
 
-It's all of src/ but main.stet and folder.stet, and it uses no files and no clock. In your own project,
+It's all of src/ but main.stet and folder/, and it uses no files and no clock. In your own project,
 run `stet add PATH/src sales/resettle`, where PATH is this folder. Then:
 
 ```stet
@@ -307,7 +307,7 @@ Of any ledger (src/ledger.stet):
   and none changes a payment that's past dispute. These are checked whenever a statement is
   recorded or read back. It's proved that a new settlement always passes those checks.
 
-Of the command (src/main.stet and src/folder.stet):
+Of the command (src/main.stet and src/folder/ledger_file.stet):
 - Only `start` can create a ledger, and creating one can't overwrite a file. Nothing else is saved
   unless there's a ledger already.
 

@@ -5,9 +5,9 @@ import system
 import time { Date }
 import ./account { account }
 import ./books { Books, BooksError }
-import ./folder {
-  BadFile, MaybeSaved, NoLedger, change_ledger, read_books, read_ledger, read_terms, start_ledger,
-}
+import ./folder/bad_file { BadFile }
+import ./folder/book_files { read_books, read_terms }
+import ./folder/ledger_file { MaybeSaved, NoLedger, change_ledger, read_ledger, start_ledger }
 import ./lead { LeadId }
 import ./ledger { Ledger }
 import ./payouts

@@ -1,14 +1,8 @@
-// The folder in which the command finds the books, and keeps its ledger.
-import csv { Csv }
+// Keeps the ledger in its file, and guards it against being lost, replaced or half saved.
 import io
-import json
-import time { Date }
-import ./books { Books, Extension, Inquiry, Merge, Rejection }
-import ./ledger { Ledger }
-import ./saving { decode_ledger, encode_ledger }
-import ./terms { Terms }
-
-pub data BadFile { name: Text, reason: Text }
+import ../ledger { Ledger }
+import ../saving { decode_ledger, encode_ledger }
+import ./bad_file { BadFile }
 
 pub data NoLedger {}
 
@@ -26,54 +20,6 @@ AlreadyStarted is Shown {
 
 // A save failed, but perhaps only after the new ledger had taken its place.
 pub data MaybeSaved { cause: io.Error }
-
-// Every file but extensions.csv has to be there, since taking a misnamed one as empty would pay for
-// rejected leads.
-pub fn read_books(folder: Path) -> Books {
-  Books {
-    terms: read_terms(folder),
-    inquiries: read_rows<Inquiry>(folder, "inquiries.csv"),
-    rejections: read_rows<Rejection>(folder, "rejections.csv"),
-    merges: read_rows<Merge>(folder, "merges.csv"),
-    extensions: read_extensions(folder),
-  }
-}
-
-// A link that leads nowhere exists, so it's reported as a file that can't be read.
-fn read_extensions(folder: Path) -> List<Extension> {
-  if not io.exists("{folder}/extensions.csv") { return [] }
-  read_rows<Extension>(folder, "extensions.csv")
-}
-
-pub fn read_terms(folder: Path) -> Terms {
-  json.decode_strict<Terms>(io.read("{folder}/terms.json")) catch json.Error(e) {
-    fail BadFile { name: "terms.json", reason: "{e}" }
-  }
-}
-
-fn read_rows<T: Csv + Owned>(folder: Path, name: Str) -> List<T> {
-  text = io.read_text("{folder}/{name}")
-  header = csv.named_reader(text, ',') catch e { fail BadFile { name, reason: "{e}" } }
-
-  // A row that's joined to the header would pass for extra columns, but every row has a date.
-  if header.names.first_where(column => has_date(column)) is some(column) {
-    reason: LogLine =
-      "the column name {column} has a date in it, so the header may lack a line ending"
-    fail BadFile { name, reason: "{reason}" }
-  }
-
-  csv.decode<T>(text, ',') catch e { fail BadFile { name, reason: "{e}" } }
-}
-
-const date_size = "2027-01-05".size
-
-fn has_date(text: [u8]) -> Bool {
-  for end in date_size..=text.size {
-    if Date.parse(text[end - date_size..end]) is not none { return true }
-  }
-
-  false
-}
 
 // Even a damaged ledger is kept, since it may be the only record of what's been paid.
 pub fn start_ledger(folder: Path) {
