@@ -62,3 +62,15 @@ test "$status" = 2
 grep -q 'extensions.csv' refusal
 
 test "$("$PROGRAM" history books | grep -c '^Settlement of')" = 2
+
+# A ledger can be a link to another file in the folder, but not to one outside it.
+mv books/ledger.json books/kept.json
+ln -s kept.json books/ledger.json
+"$PROGRAM" refund books acme 1 > refunded
+grep -q '"refund"' books/kept.json
+mv books/kept.json outside.json
+ln -sf ../outside.json books/ledger.json
+status=0
+"$PROGRAM" refund books acme 1 2> refusal || status=$?
+test "$status" = 2
+grep -q 'access is denied' refusal

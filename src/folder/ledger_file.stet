@@ -4,18 +4,24 @@ import ../ledger { Ledger }
 import ../saving { decode_ledger, encode_ledger }
 import ./bad_file { BadFile }
 
+const file_name = "ledger.json"
+
+// This can't use `file_name`, which would count as data. A ledger that's a link to another file in
+// the folder then couldn't be saved.
+fn ledger_path(folder: Path) -> Path { "{folder}/ledger.json" }
+
 pub data NoLedger {}
 
 NoLedger is Shown {
   fn text(self) -> LogLine {
-    "no ledger.json: restore the file, or run `start` if these books have never been settled"
+    "no {file_name}: restore the file, or run `start` if these books have never been settled"
   }
 }
 
 pub data AlreadyStarted {}
 
 AlreadyStarted is Shown {
-  fn text(self) -> LogLine { "there's already a ledger.json, so it was left as it is" }
+  fn text(self) -> LogLine { "there's already a {file_name}, so it was left as it is" }
 }
 
 // A save failed, but perhaps only after the new ledger had taken its place.
@@ -25,18 +31,17 @@ pub data MaybeSaved { cause: io.Error }
 pub fn start_ledger(folder: Path) {
   claim never uses files except [files.read, io.save_new]
 
-  path: Path = "{folder}/ledger.json"
+  path = ledger_path(folder)
 
   // Looking first keeps a folder that can't be read from passing for a save that may have worked.
   if io.exists(path) { fail AlreadyStarted {} }
   io.save_new(path, encode_ledger(Ledger.new())) catch io.Error(cause) {
     if cause.reason is :exists { fail AlreadyStarted {} }
-    if io.exists(path) catch _ { true } { fail MaybeSaved { cause } }
-    fail cause
+    fail_save(cause, is_as_before: () => not io.exists(path))
   }
 }
 
-pub fn read_ledger(folder: Path) -> Ledger { parse_ledger(io.read("{folder}/ledger.json")) }
+pub fn read_ledger(folder: Path) -> Ledger { parse_ledger(io.read(ledger_path(folder))) }
 
 // Saves all of the change or none of it, and returns what `change` does. Other runs wait their
 // turn, so no lead is paid by two.
@@ -44,23 +49,29 @@ pub fn change_ledger<T: Owned, E>(folder: Path, change: fn(edit Ledger) -> T fai
   claim never uses files except [files.read, io.update]
 
   var outcome: T? = none
-  var count_before: Int? = none  // This is none until there's something to save.
-  io.update("{folder}/ledger.json", contents => {
+  var has_added = false, count_before = 0
+  io.update(ledger_path(folder), contents => {
     // Taking a lost ledger for an empty one would pay every lead afresh.
     claim if contents is none { fails }
 
     var ledger = parse_ledger(contents else fail NoLedger {})
     count = record_count(ledger)
     outcome = change(edit ledger)
-    if record_count(ledger) != count { count_before = count }
+    if record_count(ledger) != count { (has_added, count_before) = (true, count) }
     encode_ledger(ledger).into_bytes()
   }) catch io.Error(cause) {
-    // The error doesn't say how far the save got. A full disk can fail its first step or its last.
-    if count_before is some(count) and may_have_grown(folder, count) { fail MaybeSaved { cause } }
-    fail cause
+    if not has_added { fail cause }
+    fail_save(cause, is_as_before: () => record_count(read_ledger(folder)) == count_before)
   }
 
   outcome else panic("an update that succeeds has made its change")
+}
+
+// The error doesn't say how far a save got, since a full disk can fail its first step or its last.
+// So the save may have worked, unless a second look finds the ledger as it was.
+fn fail_save<E>(cause: io.Error, is_as_before: fn() -> Bool fails E) -> never {
+  if is_as_before() catch _ { false } { fail cause }
+  fail MaybeSaved { cause }
 }
 
 // Every change to a ledger adds a statement or a transfer.
@@ -68,10 +79,6 @@ fn record_count(ledger: Ledger) -> Int {
   ledger.statements.size + ledger.transfers.sum(list => list.size)
 }
 
-fn may_have_grown(folder: Path, count_before: Int) -> Bool {
-  record_count(read_ledger(folder) catch _ { return true }) != count_before
-}
-
 fn parse_ledger(saved: [u8]) -> Ledger {
-  decode_ledger(saved) catch e { fail BadFile { name: "ledger.json", reason: "{e}" } }
+  decode_ledger(saved) catch e { fail BadFile { name: file_name, reason: "{e}" } }
 }
