@@ -15,7 +15,7 @@ import ./report { report, report_account, report_history, report_payout, report_
 import ./resettle { FutureDay }
 import ./statement { Statement }
 import ./transfer { RefundAmount, read_refund_amount }
-import ./warnings { Warning, warnings }
+import ./warnings { Sheet, Warning, warnings }
 
 // Resettles payments for sales leads. FOLDER has terms.json, inquiries.csv, rejections.csv,
 // merges.csv and perhaps extensions.csv, and settlements are saved there in ledger.json.
@@ -145,7 +145,9 @@ fn work_out_settlement<E>(
 data UnknownExtendedLead { lead: LeadId }
 
 UnknownExtendedLead is Shown {
-  fn text(self) -> LogLine { "lead {@lead} is in extensions.csv, but has no inquiry" }
+  fn text(self) -> LogLine {
+    "lead {@lead} is in {Sheet.extensions.file_name}, but has no inquiry"
+  }
 }
 
 fn pay_out(folder: Path) -> Output {

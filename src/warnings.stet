@@ -6,7 +6,7 @@ import ./books { Books, Extension }
 import ./lead { LeadId }
 import ./ledger { Ledger }
 
-// One of the lists in the books.
+// One of the lists in the books, and the file that the command reads it from.
 pub table Sheet | file_name: LogLine {
   inquiries     | "inquiries.csv"
   rejections    | "rejections.csv"
@@ -26,7 +26,7 @@ Warning is Shown {
       :dated_ahead(sheet, count, latest, lead) =>
         "{sheet.file_name}: {count} dated after this settlement, the latest {latest} (lead {lead})"
       :too_late(lead, deadline) =>
-        "extensions.csv: too late for lead {lead}, whose deadline was {deadline}"
+        "{Sheet.extensions.file_name}: too late for lead {lead}, whose deadline was {deadline}"
     }
   }
 }

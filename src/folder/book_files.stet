@@ -5,6 +5,7 @@ import json
 import time { Date }
 import ../books { Books, Extension, Inquiry, Merge, Rejection }
 import ../terms { Terms }
+import ../warnings { Sheet }
 import ./bad_file { BadFile }
 
 // Every file but extensions.csv has to be there, since taking a misnamed one as empty would pay for
@@ -12,17 +13,17 @@ import ./bad_file { BadFile }
 pub fn read_books(folder: Path) -> Books {
   Books {
     terms: read_terms(folder),
-    inquiries: read_rows<Inquiry>(folder, "inquiries.csv"),
-    rejections: read_rows<Rejection>(folder, "rejections.csv"),
-    merges: read_rows<Merge>(folder, "merges.csv"),
+    inquiries: read_rows<Inquiry>(folder, :inquiries),
+    rejections: read_rows<Rejection>(folder, :rejections),
+    merges: read_rows<Merge>(folder, :merges),
     extensions: read_extensions(folder),
   }
 }
 
 // A link that leads nowhere exists, so it's reported as a file that can't be read.
 fn read_extensions(folder: Path) -> List<Extension> {
-  if not io.exists("{folder}/extensions.csv") { return [] }
-  read_rows<Extension>(folder, "extensions.csv")
+  if not io.exists("{folder}/{Sheet.extensions.file_name}") { return [] }
+  read_rows<Extension>(folder, :extensions)
 }
 
 pub fn read_terms(folder: Path) -> Terms {
@@ -31,7 +32,8 @@ pub fn read_terms(folder: Path) -> Terms {
   }
 }
 
-fn read_rows<T: Csv + Owned>(folder: Path, name: Str) -> List<T> {
+fn read_rows<T: Csv + Owned>(folder: Path, sheet: Sheet) -> List<T> {
+  name = "{sheet.file_name}"
   text = io.read_text("{folder}/{name}")
   header = csv.named_reader(text, ',') catch e { fail BadFile { name, reason: "{e}" } }
 
