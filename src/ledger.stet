@@ -28,7 +28,7 @@ pub type Ledger {
 
   // A partner's adjustments add up to the payments that stand.
   claim every partner: PartnerId {
-    cents_paid(@entries, partner) == @statements.sum(issued => cents_adjusted(issued, partner))
+    cents_earned(@entries, partner) == @statements.sum(issued => cents_adjusted(issued, partner))
   }
 
   // Each adjustment is the total of its partner's changes, and a lead never changes partner.
@@ -50,7 +50,7 @@ pub type Ledger {
     every partner: PartnerId {
       (old self).cents_for_good(partner)
         <= @cents_for_good(partner)
-        <= cents_paid(@entries, partner)
+        <= cents_earned(@entries, partner)
     }
   }
 
@@ -60,8 +60,14 @@ pub spec fn Ledger.cents_for_good(self, partner: PartnerId) -> Int {
   cents_final(@entries, partner, last.day)
 }
 
-pub spec fn cents_paid(entries: Entries, partner: PartnerId) -> Int {
+// The total of the partner's payments that stand. A payout shows it as Earned.
+pub spec fn cents_earned(entries: Entries, partner: PartnerId) -> Int {
   entries.values().sum(entry => cents_for(entry, partner))
+}
+
+// The old name of `cents_earned`, kept only because other programs' claims may use it.
+pub spec fn cents_paid(entries: Entries, partner: PartnerId) -> Int {
+  cents_earned(entries, partner)
 }
 
 pub spec fn cents_for(entry: Entry, partner: PartnerId) -> Int {
@@ -115,7 +121,7 @@ pub fn Ledger.new() -> Ledger { Ledger {} }
 
 pub fn Ledger.payment_for(self, id: LeadId) -> Payment? { @entries.get(id)?.standing.payment }
 
-// All that the partner has been sent, less what came back.
+// All that the partner has been sent, less what came back. A payout shows it as Paid.
 pub fn Ledger.paid_to(self, partner: Str) -> Cents {
   claim every id: PartnerId {
     if id == partner { result == @transfers.sum(list => cents_moved(list, id)) }
@@ -235,8 +241,8 @@ fn apply(edit entries: Entries, changes: Map<LeadId, Change>) {
 
   claim leads_to(old entries, changes, entries)
   claim every partner: PartnerId {
-    cents_paid(entries, partner)
-      == cents_paid(old entries, partner) + cents_gained(changes.values(), partner)
+    cents_earned(entries, partner)
+      == cents_earned(old entries, partner) + cents_gained(changes.values(), partner)
   }
 
   claim every day: Date {
@@ -266,8 +272,8 @@ fn apply(edit entries: Entries, changes: Map<LeadId, Change>) {
     }
 
     invariant every partner: PartnerId {
-      cents_paid(entries, partner)
-        == cents_paid(old entries, partner)
+      cents_earned(entries, partner)
+        == cents_earned(old entries, partner)
           + cents_gained(changes.values()[..changes.size - _rest.size()], partner)
     }
 

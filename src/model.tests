@@ -175,7 +175,7 @@ pub fn model_warnings(ledger: Ledger, books: Books, day: Date) -> List<Text> {
   lines
 }
 
-fn cents_paid_to(partner: Str, rows: [Row], standings: Standings) -> Int {
+fn cents_earned_by(partner: Str, rows: [Row], standings: Standings) -> Int {
   rows
     .filter(row => row.partner == partner)
     .sum(row => standings.get(row.id)?.payment?.amount.units else 0)
@@ -194,7 +194,7 @@ fn expect_statement(statement: Statement, rows: [Row], before: Standings, after:
   expect statement.adjustments.keys() == ["acme", "bolt", "core"]
   for partner, amount in statement.adjustments {
     expect amount.units
-      == cents_paid_to(partner, rows, after) - cents_paid_to(partner, rows, before)
+      == cents_earned_by(partner, rows, after) - cents_earned_by(partner, rows, before)
   }
 }
 

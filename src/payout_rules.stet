@@ -1,6 +1,6 @@
 // What the figures of a payout mean, in terms of the ledger's records. Only claims use these.
 import time { Date }
-import ./ledger { Entries, Entry, Ledger, cents_adjusted, cents_final, cents_paid }
+import ./ledger { Entries, Entry, Ledger, cents_adjusted, cents_final, cents_earned }
 import ./terms { PartnerId, Terms }
 import ./transfer { Payout, PayoutRow, cents_moved }
 
@@ -66,6 +66,6 @@ pub spec fn can_count(earned: Int, paid: Int) -> Bool {
 }
 
 pub proof fn payments_are_open_or_final(entries: Entries, partner: PartnerId, day: Date) {
-  claim cents_paid(entries, partner)
+  claim cents_earned(entries, partner)
     == open_total(entries, partner, day) + cents_final(entries, partner, day)
 }

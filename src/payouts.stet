@@ -2,7 +2,7 @@
 pub module
 
 import time { Date }
-import ./ledger { Entries, Ledger, cents_for, cents_paid }
+import ./ledger { Entries, Ledger, cents_for, cents_earned }
 import ./payout_rules as rules
 import ./terms { Contract, Money, PartnerId, Terms }
 import ./transfer { Cents, Payout, PayoutRow, PayoutTerms, Refund, RefundAmount }
@@ -177,7 +177,7 @@ fn earnings_on(entries: Entries, day: Date) -> Map<PartnerId, Earnings> {
   }
 
   claim every partner: PartnerId {
-    (result.get(partner)?.all else 0) == cents_paid(entries, partner)
+    (result.get(partner)?.all else 0) == cents_earned(entries, partner)
       and (result.get(partner)?.open else 0) == rules.open_total(entries, partner, day)
   }
 

@@ -4,7 +4,7 @@ import time { Date, YearMonth }
 import ./books { Books }
 import ./facts
 import ./lead { LeadId }
-import ./ledger { Entries, Entry, Ledger, cents_adjusted, cents_paid, follows, leads_to }
+import ./ledger { Entries, Entry, Ledger, cents_adjusted, cents_earned, follows, leads_to }
 import ./statement { Change, Statement, totals_fit }
 import ./terms { PartnerId }
 
@@ -261,7 +261,8 @@ pub spec fn lists_changes(statement: Statement, before: Entries, after: Entries)
 // Rule 6. A partner's adjustment is just the change in its payments that stand.
 pub spec fn adjusts_exactly(statement: Statement, before: Entries, after: Entries) -> Bool {
   every partner: PartnerId {
-    cents_adjusted(statement, partner) == cents_paid(after, partner) - cents_paid(before, partner)
+    cents_adjusted(statement, partner)
+      == cents_earned(after, partner) - cents_earned(before, partner)
   }
 }
 

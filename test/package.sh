@@ -118,6 +118,20 @@ stet run src/main.stet > printed
 grep -qxF 'rejections.csv: 1 dated after this settlement, the latest 2072-01-05 (lead A1)' printed
 grep -qx 'A1 ended 2026-02-19' printed
 
+# A caller's claims can still use the old name of `cents_earned`.
+cat > src/main.stet <<'END'
+import sales/resettle/ledger { Ledger, cents_adjusted, cents_paid }
+import sales/resettle/terms { PartnerId }
+
+proof fn adds_up(ledger: Ledger, partner: PartnerId) {
+  claim cents_paid(ledger.entries, partner)
+    == ledger.statements.sum(issued => cents_adjusted(issued, partner))
+}
+
+fn main() {}
+END
+stet prove adds_up
+
 # Only `settle` holds a statement to the books, so a caller can't record one that it previewed.
 cat > src/main.stet <<'END'
 import time { Date }
