@@ -4,7 +4,7 @@ pub module
 import time { Date }
 import ./lead { LeadId }
 import ./ledger { Entries, Ledger, cents_adjusted }
-import ./payout_rules as rules
+import ./payout_rules
 import ./payouts { PayoutError, check_partner }
 import ./replay { Standing }
 import ./statement { Statement, cents_gained }
@@ -34,7 +34,7 @@ pub fn account(ledger: Ledger, partner: Str, from: Date? = none) -> Account fail
 
   claim if succeeds {
     (result.lines.last()?.balance else 0)
-      == rules.earned(ledger, result.partner) - rules.paid(ledger, result.partner)
+      == payout_rules.earned(ledger, result.partner) - payout_rules.paid(ledger, result.partner)
   }
 
   check_partner(ledger, partner)
@@ -57,7 +57,8 @@ spec fn names_only_own_leads(lines: [Line], entries: Entries, partner: PartnerId
 
 fn all_lines(ledger: Ledger, partner: PartnerId) -> List<Line> {
   claim names_only_own_leads(result, ledger.entries, partner)
-  claim balance_after(result) == rules.earned(ledger, partner) - rules.paid(ledger, partner)
+  claim balance_after(result)
+    == payout_rules.earned(ledger, partner) - payout_rules.paid(ledger, partner)
 
   var lines = List<Line>()
   for at, statement in ledger.statements {

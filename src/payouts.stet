@@ -3,7 +3,7 @@ pub module
 
 import time { Date }
 import ./ledger { Entries, Ledger, cents_for, cents_earned }
-import ./payout_rules as rules
+import ./payout_rules
 import ./terms { Contract, Money, PartnerId, Terms }
 import ./transfer { Cents, Payout, PayoutRow, PayoutTerms, Refund, RefundAmount }
 
@@ -29,57 +29,62 @@ PayoutError is Shown {
 // Records and returns what to send each partner, as of the last settlement. It's safe to repeat,
 // since what's been recorded counts as paid. A payout that sends nothing isn't recorded.
 pub fn pay_out(edit ledger: Ledger, terms: Terms) -> Payout fails PayoutError {
-  claim if rules.can_pay_out(old ledger, terms) {
+  claim if payout_rules.can_pay_out(old ledger, terms) {
     succeeds or fails PayoutError.too_large(_)
   } else {
     fails
   }
 
   claim if fails PayoutError.too_large(partner) {
-    not rules.can_count(rules.earned(ledger, partner), rules.paid(ledger, partner))
+    not payout_rules.can_count(
+      payout_rules.earned(ledger, partner),
+      payout_rules.paid(ledger, partner),
+    )
   }
 
-  claim if succeeds { rules.is_right_payout(result, old ledger, terms) }
+  claim if succeeds { payout_rules.is_right_payout(result, old ledger, terms) }
   claim if fails or not result.sends_money() { identical(ledger, old ledger) }
   claim identical(ledger.entries, (old ledger).entries)
     and identical(ledger.statements, (old ledger).statements)
   claim if succeeds {
     every partner: PartnerId {
-      rules.paid(ledger, partner)
-        == rules.paid(old ledger, partner) + (result.rows.get(partner)?.amount.units else 0)
+      payout_rules.paid(ledger, partner)
+        == payout_rules.paid(old ledger, partner) + (result.rows.get(partner)?.amount.units else 0)
     }
   }
 
   // Rule 9. Nothing that's held, or wasn't earned, is sent, and a second payout sends nothing.
   claim if succeeds {
     every partner, contract in terms.partners {
-      if rules.paid(ledger, partner) != rules.paid(old ledger, partner) {
-        100 * (rules.earned(ledger, partner) - rules.paid(ledger, partner))
-          >= contract.holdback_percent * rules.open_total(ledger.entries, partner, result.day)
+      if payout_rules.paid(ledger, partner) != payout_rules.paid(old ledger, partner) {
+        100 * (payout_rules.earned(ledger, partner) - payout_rules.paid(ledger, partner))
+          >= contract.holdback_percent
+            * payout_rules.open_total(ledger.entries, partner, result.day)
       }
     }
   }
 
   claim if succeeds {
     every again: Payout {
-      if rules.is_right_payout(again, ledger, terms) { not again.sends_money() }
+      if payout_rules.is_right_payout(again, ledger, terms) { not again.sends_money() }
     }
   }
 
   // Rule 10. Ledger claims that what's been earned for good is never lost.
   claim every partner, contract in terms.partners {
     if contract.holdback_percent == 100
-        and rules.paid(ledger, partner) != rules.paid(old ledger, partner) {
-      rules.paid(ledger, partner) <= ledger.cents_for_good(partner)
+        and payout_rules.paid(ledger, partner) != payout_rules.paid(old ledger, partner) {
+      payout_rules.paid(ledger, partner) <= ledger.cents_for_good(partner)
     }
   }
 
   payout = preview_payout(ledger, terms)
   prove every partner: PartnerId {
     ledger.cents_for_good(partner)
-      == rules.earned(ledger, partner) - rules.open_total(ledger.entries, partner, payout.day)
+      == payout_rules.earned(ledger, partner)
+        - payout_rules.open_total(ledger.entries, partner, payout.day)
   } by {
-    rules.payments_are_open_or_final(ledger.entries, partner, payout.day)
+    payout_rules.payments_are_open_or_final(ledger.entries, partner, payout.day)
   }
 
   if payout.sends_money() { ledger.add_transfer(:payout(payout)) }
@@ -88,17 +93,20 @@ pub fn pay_out(edit ledger: Ledger, terms: Terms) -> Payout fails PayoutError {
 
 // Returns the payout that `pay_out` would make.
 pub fn preview_payout(ledger: Ledger, terms: Terms) -> Payout fails PayoutError {
-  claim if rules.can_pay_out(ledger, terms) {
+  claim if payout_rules.can_pay_out(ledger, terms) {
     succeeds or fails PayoutError.too_large(_)
   } else {
     fails
   }
 
   claim if fails PayoutError.too_large(partner) {
-    not rules.can_count(rules.earned(ledger, partner), rules.paid(ledger, partner))
+    not payout_rules.can_count(
+      payout_rules.earned(ledger, partner),
+      payout_rules.paid(ledger, partner),
+    )
   }
 
-  claim if succeeds { rules.is_right_payout(result, ledger, terms) }
+  claim if succeeds { payout_rules.is_right_payout(result, ledger, terms) }
 
   contracts = terms.partners.entry_list()
   payout_under(ledger, Map.of(contracts, item => (item.key, payout_terms(item.value))))
@@ -126,7 +134,10 @@ fn payout_under(ledger: Ledger, terms: Map<PartnerId, PayoutTerms>) -> Payout {
   }
 
   claim if fails PayoutError.too_large(partner) {
-    not rules.can_count(rules.earned(ledger, partner), rules.paid(ledger, partner))
+    not payout_rules.can_count(
+      payout_rules.earned(ledger, partner),
+      payout_rules.paid(ledger, partner),
+    )
   }
 
   claim if succeeds { ledger.statements.last()?.day == result.day }
@@ -136,11 +147,11 @@ fn payout_under(ledger: Ledger, terms: Map<PartnerId, PayoutTerms>) -> Payout {
 
   claim if succeeds {
     every partner, row in result.rows {
-      rules.is_right_row(
+      payout_rules.is_right_row(
         row,
-        rules.earned(ledger, partner),
-        rules.paid(ledger, partner),
-        rules.open_total(ledger.entries, partner, result.day),
+        payout_rules.earned(ledger, partner),
+        payout_rules.paid(ledger, partner),
+        payout_rules.open_total(ledger.entries, partner, result.day),
       )
     }
   }
@@ -178,7 +189,7 @@ fn earnings_on(entries: Entries, day: Date) -> Map<PartnerId, Earnings> {
 
   claim every partner: PartnerId {
     (result.get(partner)?.all else 0) == cents_earned(entries, partner)
-      and (result.get(partner)?.open else 0) == rules.open_total(entries, partner, day)
+      and (result.get(partner)?.open else 0) == payout_rules.open_total(entries, partner, day)
   }
 
   claim every _, totals in result { 0 <= totals.open <= totals.all }
@@ -197,7 +208,7 @@ fn earnings_on(entries: Entries, day: Date) -> Map<PartnerId, Earnings> {
 
     invariant every partner: PartnerId {
       (earnings.get(partner)?.open else 0)
-        == done.sum(earlier => rules.open_cents(earlier, partner, day))
+        == done.sum(earlier => payout_rules.open_cents(earlier, partner, day))
     }
 
     edit totals = earnings.get_or_insert(entry.partner, Earnings {})
@@ -212,10 +223,10 @@ fn earnings_on(entries: Entries, day: Date) -> Map<PartnerId, Earnings> {
 // Returns none if a figure is more than Money can hold.
 fn row_for(terms: PayoutTerms, earnings: Earnings, paid: Cents) -> PayoutRow? {
   claim if result is some(row) {
-    row.terms == terms and rules.is_right_row(row, earnings.all, paid, earnings.open)
+    row.terms == terms and payout_rules.is_right_row(row, earnings.all, paid, earnings.open)
   }
 
-  claim if 0 <= earnings.open <= earnings.all and rules.can_count(earnings.all, paid) {
+  claim if 0 <= earnings.open <= earnings.all and payout_rules.can_count(earnings.all, paid) {
     result is not none
   }
 
@@ -243,8 +254,8 @@ pub fn refund(edit ledger: Ledger, partner: Str, amount: RefundAmount) -> Refund
     and identical(ledger.statements, (old ledger).statements)
   claim if succeeds {
     every id: PartnerId {
-      rules.paid(ledger, id)
-        == rules.paid(old ledger, id) - if id == partner { amount.units } else { 0 }
+      payout_rules.paid(ledger, id)
+        == payout_rules.paid(old ledger, id) - if id == partner { amount.units } else { 0 }
     }
   }
 
