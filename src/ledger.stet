@@ -139,7 +139,7 @@ pub fn Ledger.has_partner(self, partner: Str) -> Bool {
 pub spec fn Ledger.accepts(self, statement: Statement) -> Bool {
   not (@statements.last() is some(last) and statement.day < last.day)
     and every id, change in statement.changes {
-      follows(change, @entries.get(id))
+      starts_from(change, @entries.get(id))
         and not alters_final_payment(change, statement.day)
         and statement.adjustments.has(change.partner)
     }
@@ -169,7 +169,7 @@ internal fn Ledger.record(edit self, take statement: Statement) fails LedgerErro
 
   @check_day(statement.day)
   for id, change in statement.changes {
-    if not follows(change, @entries.get(id)) { fail LedgerError.does_not_follow(id) }
+    if not starts_from(change, @entries.get(id)) { fail LedgerError.does_not_follow(id) }
     if alters_final_payment(change, statement.day) { fail LedgerError.past_dispute(id) }
   }
 
@@ -218,7 +218,8 @@ internal fn Ledger.check_day(self, day: Date) {
   }
 }
 
-internal fn follows(change: Change, entry: Entry?) -> Bool {
+// Whether the change was made to this entry, or to a new lead if there's none.
+internal fn starts_from(change: Change, entry: Entry?) -> Bool {
   entry == change.was.map(standing => Entry {
     partner: change.partner,
     received: change.received,
@@ -237,7 +238,7 @@ fn entry_after(change: Change) -> Entry {
 }
 
 fn apply(edit entries: Entries, changes: Map<LeadId, Change>) {
-  proved require every id, change in changes { follows(change, entries.get(id)) }
+  proved require every id, change in changes { starts_from(change, entries.get(id)) }
 
   claim leads_to(old entries, changes, entries)
   claim every partner: PartnerId {

@@ -119,12 +119,12 @@ internal fn replay(leads: [Lead], caps: Caps, day: Date) -> List<Standing> {
     invariant standings.size == at
     invariant every i in 0..at {
       standings[i].verdict == verdict_for(leads, screenings[i], is_paid[i])
-        and standings[i].payment == if is_paid[i] { payment_for(leads[i], day) } else { none }
+        and standings[i].payment == if is_paid[i] { payment_due(leads[i], day) } else { none }
     }
 
     standings.push(Standing {
       verdict: verdict_for(leads, screenings[at], is_paid[at]),
-      payment: if is_paid[at] { payment_for(lead, day) } else { none },
+      payment: if is_paid[at] { payment_due(lead, day) } else { none },
     })
   }
 
@@ -150,7 +150,7 @@ fn verdict_for(leads: [Lead], screening: Screening, is_paid: Bool) -> Verdict {
 
 // A payment that stands doesn't take the offer's deadline, or it would never become final. It
 // follows a corrected price or an extension, but only if there's still time.
-fn payment_for(lead: Lead, day: Date) -> Payment {
+fn payment_due(lead: Lead, day: Date) -> Payment {
   if lead.paid is some(payment) and payment.is_past_dispute(day) { return payment }
   deadline = (lead.paid else lead.offer).deadline
   Payment { amount: lead.offer.amount, deadline: later_of(deadline, lead.extended_to) }

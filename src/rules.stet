@@ -4,7 +4,7 @@ import time { Date, YearMonth }
 import ./books { Books }
 import ./facts
 import ./lead { LeadId }
-import ./ledger { Entries, Entry, Ledger, cents_adjusted, cents_earned, follows, leads_to }
+import ./ledger { Entries, Entry, Ledger, cents_adjusted, cents_earned, starts_from, leads_to }
 import ./statement { Change, Statement, totals_fit }
 import ./terms { PartnerId }
 
@@ -44,7 +44,7 @@ pub spec fn calls_for(
   changes: Map<LeadId, Change>,
   day: Date,
 ) -> Bool {
-  (every id, change in changes { follows(change, before.get(id)) }) and every after: Entries {
+  (every id, change in changes { starts_from(change, before.get(id)) }) and every after: Entries {
     if leads_to(before, changes, after) { all_hold(books, before, after, day) }
   }
 }
@@ -137,7 +137,7 @@ pub spec fn never_shortens_deadlines(
   }
 }
 
-// Rule 13. A partner waits longer only for a lead, and to a day, that it has agreed to.
+// A partner waits longer only for a lead, and to a day, that it has agreed to.
 pub spec fn adds_only_agreed_time(
   books: Books,
   before: Entries,

@@ -36,7 +36,7 @@ pub fn decode_ledger(saved: [u8]) -> Ledger fails json.Error | LedgerError | Too
     day = statement.day
     ledger.record(statement)
     for transfer in lists[at] {
-      if not follows(transfer, ledger) { fail LedgerError.wrong_transfer(day) }
+      if not is_next_transfer(transfer, ledger) { fail LedgerError.wrong_transfer(day) }
       ledger.add_transfer(transfer)
     }
   }
@@ -45,7 +45,7 @@ pub fn decode_ledger(saved: [u8]) -> Ledger fails json.Error | LedgerError | Too
 }
 
 // Whether this transfer could have been the next to be recorded.
-fn follows(transfer: Transfer, ledger: Ledger) -> Bool {
+fn is_next_transfer(transfer: Transfer, ledger: Ledger) -> Bool {
   match transfer {
     // Those that were paid by hand are the first statements, with nothing else between them.
     :by_hand(amounts) => amounts == ledger.statements.last()?.adjustments

@@ -65,7 +65,7 @@ proof fn replay_keeps_rules(run: Run) {
 }
 
 // The rules and the replay mean the same by a final payment, and by one period.
-proof fn terms_agree(run: Run) {
+proof fn definitions_agree(run: Run) {
   require run.is_faithful()
 
   claim rules.matches_books(run.books, run.after, run.day)
@@ -87,7 +87,7 @@ proof fn pays_once(run: Run) {
 
   claim rules.pays_once_per_period(run.books, run.before, run.after, run.day)
 
-  terms_agree(run)
+  definitions_agree(run)
 }
 
 proof fn keeps_caps(run: Run) {
@@ -115,7 +115,7 @@ proof fn gives_true_verdicts(run: Run) {
 
   claim rules.has_true_verdicts(run.books, run.before, run.after, run.day)
 
-  terms_agree(run)
+  definitions_agree(run)
   prove every i, lead in run.leads {
     rules.has_true_verdict(run.books, run.before, run.after, lead.id, run.day)
   } by {
@@ -131,7 +131,7 @@ proof fn takes_leads_in_order(run: Run) {
   claim rules.counts_only_first_leads(run.books, run.before, run.after, run.day)
   claim rules.fills_caps_in_order(run.before, run.after, run.day)
 
-  terms_agree(run)
+  definitions_agree(run)
 }
 
 proof fn paid_counts_agree(run: Run, month: PartnerMonth) {
