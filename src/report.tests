@@ -1,19 +1,12 @@
 import random { Rng }
-import ./books { Books, Rejection }
 import ./lead { LeadId }
 import ./ledger { Ledger }
 import ./resettle { preview, settle }
-import ./samples { date, inquiry, sample_books }
+import ./samples { date, inquiry, next_statement, sample_books, with_a1_rejected }
 import ./statement { Change }
 import ./terms { PartnerId }
 
-// Settles on February 1, and then again on `day` with A1 rejected.
-fn report_on(day: Str) -> Text {
-  var ledger = Ledger.new()
-  _ = settle(edit ledger, sample_books(), date("2026-02-01"))
-  rejections: List<Rejection> = [Rejection { lead: "A1", on: date("2026-02-10") }]
-  report(settle(edit ledger, Books { ..sample_books(), rejections }, date(day)))
-}
+fn report_on(day: Str) -> Text { report(next_statement(with_a1_rejected(), day)) }
 
 test "a report says why each lead lost or gained its payment" {
   expect report_on("2026-02-15") == """

@@ -1,30 +1,17 @@
 import ./books { Inquiry, Merge, Rejection }
 import ./replay { Verdict }
-import ./samples { date, extension, inquiry, month, payable, sample_books }
+import ./samples {
+  date, extension, inquiry, month, next_statement, payable, sample_books, settled_on,
+  with_a1_rejected,
+}
 import ./terms { Exclusion, ExclusionDays, Money, PartnerId }
-
-// Pays acme for A1 until March 18, and bolt for B2 until February 21.
-fn after_january() -> Ledger {
-  var ledger = Ledger.new()
-  _ = settle(edit ledger, sample_books(), date("2026-02-01"))
-  ledger
-}
-
-fn with_a1_rejected() -> Books {
-  Books { ..sample_books(), rejections: [Rejection { lead: "A1", on: date("2026-02-10") }] }
-}
-
-fn next_statement(books: Books, day: Str) -> Statement {
-  var ledger = after_january()
-  settle(edit ledger, books, date(day))
-}
 
 fn owed(acme: Money, bolt: Money) -> Map<PartnerId, Money> {
   Map.of_pairs([("acme", acme), ("bolt", bolt)])
 }
 
 test "the first settlement pays for each prospect's first lead" {
-  expect after_january().statements[0].adjustments == owed(acme: 40, bolt: 27.50)
+  expect settled_on("2026-02-01").statements[0].adjustments == owed(acme: 40, bolt: 27.50)
 }
 
 test "every partner gets an adjustment, even when nothing has changed" {
@@ -61,14 +48,14 @@ test "a merge takes back the later payment, or the earlier if only that is open,
 }
 
 test "withdrawing a rejection restores the payments" {
-  var ledger = after_january()
+  var ledger = settled_on("2026-02-01")
   _ = settle(edit ledger, with_a1_rejected(), date("2026-02-10"))
   expect settle(edit ledger, sample_books(), date("2026-02-11")).adjustments
     == owed(acme: 40, bolt: 2.50)
 }
 
 test "correcting a price by a cent doesn't give more time to take a payment back" {
-  var books = sample_books(), ledger = after_january()
+  var books = sample_books(), ledger = settled_on("2026-02-01")
   books.terms.partners["acme"].prices[date("2026-01-01")] = 40.01
   expect settle(edit ledger, books, date("2026-03-18")).adjustments == owed(acme: 0.01, bolt: 0)
   books.rejections.push(Rejection { lead: "A1", on: date("2026-04-30") })
@@ -175,17 +162,17 @@ test "an extension doesn't reopen a payment past dispute, even if it was agreed 
   books = extended(sample_books(), "A1", "9999-12-31")
   expect next_statement(books, "2026-03-19").changes.is_empty()
   statement = next_statement(extended(with_a1_rejected(), "A1", "9999-12-31"), "2026-03-19")
-  expect statement.changes["A1"].now.payment == after_january().payment_for("A1")
+  expect statement.changes["A1"].now.payment == settled_on("2026-02-01").payment_for("A1")
 }
 
 test "an earlier date can't extend a payment whose deadline has passed" {
-  var ledger = after_january()
+  var ledger = settled_on("2026-02-01")
   books = extended(sample_books(), "A1", "2026-04-30")
   expect settle(edit ledger, books, date("2026-03-18"), date("2026-03-19")) fails DisputeEnded {
     lead: "A1",
   }
 
-  expect ledger == after_january()
+  expect ledger == settled_on("2026-02-01")
 }
 
 test "an extension waits while its lead is unpaid, and isn't shared with its prospect's others" {
@@ -198,7 +185,7 @@ test "an extension waits while its lead is unpaid, and isn't shared with its pro
 }
 
 test "time that was given outlasts its row, but not its payment" {
-  var ledger = after_january()
+  var ledger = settled_on("2026-02-01")
   _ = settle(edit ledger, extended(sample_books(), "A1", "2026-06-30"), date("2026-02-10"))
   books = each(sample_books(), extended(sample_books(), "A1", "2026-04-30"))
   expect settle(edit ledger, books, date("2026-04-01")).changes.is_empty()

@@ -1,10 +1,11 @@
 // Short ways to write the values that tests need.
 import time { Date, YearMonth }
-import ./books { Books, Extension, Inquiry, ProspectKey }
+import ./books { Books, Extension, Inquiry, ProspectKey, Rejection }
 import ./lead { Lead, LeadId, PartnerMonth, Payment }
 import ./ledger { Ledger }
 import ./replay { Standing }
 import ./resettle { settle }
+import ./statement { Statement }
 import ./terms { Contract, PartnerId, Price, Terms }
 
 pub fn date(text: Str) -> Date { Date.parse(text) else panic("a test has a bad date") }
@@ -69,14 +70,26 @@ pub fn sample_books() -> Books {
   }
 }
 
+pub fn with_a1_rejected() -> Books {
+  Books { ..sample_books(), rejections: [Rejection { lead: "A1", on: date("2026-02-10") }] }
+}
+
 pub fn payable(amount: Price, deadline: Str) -> Standing {
   Standing { verdict: :payable, payment: Payment { amount, deadline: date(deadline) } }
 }
 
+// On February 1, the sample books pay acme for A1 until March 18, and bolt for B2 until
+// February 21.
 pub fn settled_on(day: Str, books: Books = sample_books()) -> Ledger {
   var ledger = Ledger.new()
   _ = settle(edit ledger, books, date(day))
   ledger
+}
+
+// Settles these books on `day`, after the sample books were settled on February 1.
+pub fn next_statement(books: Books, day: Str) -> Statement {
+  var ledger = settled_on("2026-02-01")
+  settle(edit ledger, books, date(day))
 }
 
 // Acme has two leads, each at the highest price that Money can hold, and the second comes on
