@@ -7,27 +7,37 @@ library=$(cd "$(dirname "$0")/../src" && pwd)
 cd app
 stet add "$library" sales/resettle
 
-cat > src/main.stet <<'END'
+cat > src/sample.stet <<'END'
 import time { Date }
-import sales/resettle { settle }
-import sales/resettle/account { account }
-import sales/resettle/books { Books, Inquiry, Rejection }
-import sales/resettle/ledger { Ledger }
-import sales/resettle/payouts { pay_out, refund }
-import sales/resettle/report { report_account }
+import sales/resettle/books { Books, Inquiry }
 import sales/resettle/terms { Contract, Terms }
 
-fn main() {
-  day = Date { year: 2026, month: 1, day: 5 }
+pub const day = Date { year: 2026, month: 1, day: 5 }
+
+// Acme has one lead, which comes on that day.
+pub fn sample_books() -> Books {
   contract = Contract { dispute_days: 45, prices: Map.of_pairs([(day, 40)]) }
-  var books = Books {
+  Books {
     terms: Terms { exclusion_days: :always(30), partners: Map.of_pairs([("acme", contract)]) },
     inquiries: [
       Inquiry { lead: "A1", partner: "acme", prospect: "ann", received: day.start_of_day() },
     ],
   }
+}
+END
 
-  var ledger = Ledger.new()
+# A caller can settle, pay out, record a refund and print an account.
+cat > src/main.stet <<'END'
+import sales/resettle { settle }
+import sales/resettle/account { account }
+import sales/resettle/books { Rejection }
+import sales/resettle/ledger { Ledger }
+import sales/resettle/payouts { pay_out, refund }
+import sales/resettle/report { report_account }
+import ./sample { day, sample_books }
+
+fn main() {
+  var books = sample_books(), ledger = Ledger.new()
   paid = settle(edit ledger, books, day)
   payout = pay_out(edit ledger, books.terms)
   books.rejections.push(Rejection { lead: "A1", on: day })
@@ -47,10 +57,10 @@ grep -qx '2026-01-05  *+15.00  *-25.00  refund' printed
 cat > src/main.stet <<'END'
 import time { Date }
 import sales/resettle { preview }
-import sales/resettle/books { Books, BooksError, Extension, Inquiry }
+import sales/resettle/books { BooksError, Extension }
 import sales/resettle/ledger { Ledger }
 import sales/resettle/report { report }
-import sales/resettle/terms { Contract, Terms }
+import ./sample { day, sample_books }
 
 fn subject(error: BooksError) -> Text {
   match error {
@@ -60,15 +70,7 @@ fn subject(error: BooksError) -> Text {
 }
 
 fn main() {
-  day = Date { year: 2026, month: 1, day: 5 }
-  contract = Contract { dispute_days: 45, prices: Map.of_pairs([(day, 40)]) }
-  var books = Books {
-    terms: Terms { exclusion_days: :always(30), partners: Map.of_pairs([("acme", contract)]) },
-    inquiries: [
-      Inquiry { lead: "A1", partner: "acme", prospect: "ann", received: day.start_of_day() },
-    ],
-  }
-
+  var books = sample_books()
   until = Date { year: 2026, month: 6, day: 30 }
   books.extensions.push(Extension { lead: "A1", until, on: day })
   Console.print(report(preview(Ledger.new(), books, day)))
@@ -86,22 +88,13 @@ grep -qx 'refused Z9' printed
 cat > src/main.stet <<'END'
 import time { Date }
 import sales/resettle { settle }
-import sales/resettle/books { Books, Extension, Inquiry, Rejection }
+import sales/resettle/books { Extension, Rejection }
 import sales/resettle/ledger { Ledger }
-import sales/resettle/terms { Contract, Terms }
 import sales/resettle/warnings { warnings }
+import ./sample { day, sample_books }
 
 fn main() {
-  day = Date { year: 2026, month: 1, day: 5 }
-  contract = Contract { dispute_days: 45, prices: Map.of_pairs([(day, 40)]) }
-  var books = Books {
-    terms: Terms { exclusion_days: :always(30), partners: Map.of_pairs([("acme", contract)]) },
-    inquiries: [
-      Inquiry { lead: "A1", partner: "acme", prospect: "ann", received: day.start_of_day() },
-    ],
-  }
-
-  var ledger = Ledger.new()
+  var books = sample_books(), ledger = Ledger.new()
   _ = settle(edit ledger, books, day)
   later = Date { year: 2026, month: 6, day: 30 }
   books.rejections.push(Rejection { lead: "A1", on: Date { year: 2072, month: 1, day: 5 } })
