@@ -40,8 +40,8 @@ DisputeEnded is Shown {
 }
 
 // Settles everything that's known at the end of `day`, and returns the statement. It's safe to
-// repeat, since a second settlement on one day is only recorded if it changes something. Pass
-// `today` unless `day` is known to be the real date.
+// repeat, since a second settlement on one day is only recorded if it changes something. Always
+// pass `today`, the real date, or a mistyped `day` can end every dispute.
 pub fn settle(edit ledger: Ledger, books: Books, day: Date, today: Date? = none) -> Statement
     fails BooksError | LedgerError | AlteredInquiry | CapTooLow | TooLarge | FutureDay | DisputeEnded {
   claim if rules.can_settle(books, old ledger, day) and day <= (today else day) {
