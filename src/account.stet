@@ -27,7 +27,7 @@ pub fn account(ledger: Ledger, partner: Str, from: Date? = none) -> Account fail
   claim succeeds == ledger.has_partner(partner)
   claim if succeeds { result.partner == partner }
 
-  // Rule 11. It names no other partner's lead, and it ends on the true balance.
+  // Rule 9. It names no other partner's lead, and it ends on the true balance.
   claim if succeeds {
     names_only_own_leads(result.lines, ledger.entries, result.partner)
   }

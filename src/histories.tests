@@ -1,4 +1,4 @@
-// Generates books that change as the days go by, in every way that NOTES.md allows.
+// Generates books that change as the days go by, in every way that README.md and NOTES.md allow.
 import random { Rng }
 import time { Date }
 import ./books { Books, Extension, Inquiry, Merge, ProspectKey, Rejection }

@@ -1,5 +1,6 @@
-// Runs generated histories through the library and through a slow model of NOTES.md, which shares
-// none of its code. The ledger is also held to SPEC.md's three rules, without the model's verdicts.
+// Runs generated histories through the library and through a slow model of README.md and NOTES.md,
+// which shares none of its code. The ledger is also held to SPEC.md's three rules, without the
+// model's verdicts.
 import random { Rng }
 import time { Date }
 import ./books { Books, Rejection }

@@ -1,5 +1,5 @@
 // Runs generated histories of settlements, payouts and refunds through the library, and through
-// books that are kept as by hand. Each is also held to rules 9 to 11 of NOTES.md.
+// books that are kept as by hand. Each is also held to rules 8 and 9 of NOTES.md.
 import random { Rng }
 import time { Date }
 import ./account { Line, account }

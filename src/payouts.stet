@@ -53,7 +53,7 @@ pub fn pay_out(edit ledger: Ledger, terms: Terms) -> Payout fails PayoutError {
     }
   }
 
-  // Rule 9. Nothing that's held, or wasn't earned, is sent, and a second payout sends nothing.
+  // Rule 8. Nothing that's held, or wasn't earned, is sent, and a second payout sends nothing.
   claim if succeeds {
     every partner, contract in terms.partners {
       if payout_rules.paid(ledger, partner) != payout_rules.paid(old ledger, partner) {
@@ -70,7 +70,7 @@ pub fn pay_out(edit ledger: Ledger, terms: Terms) -> Payout fails PayoutError {
     }
   }
 
-  // Rule 10. Ledger claims that what's been earned for good is never lost.
+  // Rule 8, with a holdback of 100. Ledger claims that what's been earned for good is never lost.
   claim every partner, contract in terms.partners {
     if contract.holdback_percent == 100
         and payout_rules.paid(ledger, partner) != payout_rules.paid(old ledger, partner) {

@@ -1,10 +1,11 @@
-// The rules of NOTES.md, in terms of the books and of the ledger's entries before and after a
-// settlement. `settle` and `preview` claim them, and nothing here knows how those work.
+// The rules of a settlement, in terms of the books and of the ledger's entries before and after it.
+// The numbers are NOTES.md's. `settle` and `preview` claim them, and nothing here knows how those
+// work.
 import time { Date, YearMonth }
 import ./books { Books }
 import ./facts
 import ./lead { LeadId }
-import ./ledger { Entries, Entry, Ledger, cents_adjusted, cents_earned, starts_from, leads_to }
+import ./ledger { Entries, Entry, Ledger, cents_adjusted, cents_earned, leads_to, starts_from }
 import ./statement { Change, Statement, totals_fit }
 import ./terms { PartnerId }
 
@@ -123,7 +124,7 @@ pub spec fn usual_deadline(
   facts.new_payment(books, entry.partner, entry.received, day)?.deadline
 }
 
-// Rule 12. Whatever the extensions say, or used to, no payment has less time to dispute for it.
+// Rule 6. Whatever the extensions say, or used to, no payment has less time to dispute for it.
 pub spec fn never_shortens_deadlines(
   books: Books,
   before: Entries,
@@ -200,8 +201,8 @@ pub spec fn has_true_verdict(
   }
 }
 
-// Rules 4 and 5. Unless its payment is past dispute, a lead is paid just if it's payable, and then
-// at its price. A new payment gets the full time to dispute, or more by an extension.
+// Rule 4. Unless its payment is past dispute, a lead is paid just if it's payable, and then at its
+// price. A new payment gets the full time to dispute, or more by an extension.
 pub spec fn pays_by_verdict(books: Books, before: Entries, after: Entries, day: Date) -> Bool {
   every id, entry in after {
     was = before.get(id)?.standing.payment
@@ -258,7 +259,7 @@ pub spec fn lists_changes(statement: Statement, before: Entries, after: Entries)
   }
 }
 
-// Rule 6. A partner's adjustment is just the change in its payments that stand.
+// Rule 5. A partner's adjustment is just the change in its payments that stand.
 pub spec fn adjusts_exactly(statement: Statement, before: Entries, after: Entries) -> Bool {
   every partner: PartnerId {
     cents_adjusted(statement, partner)
